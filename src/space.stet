@@ -1,0 +1,45 @@
+// Positions, boxes and distances, in any number of dimensions.
+
+// A point of a scatter, and the distance that new points have to keep from it.
+pub data Point { position: List<F64>, spacing: F64 }
+
+// A box whose sides follow the axes. It includes its faces.
+pub data Bounds { low: List<F64>, high: List<F64> } where low.size == high.size
+
+pub fn Bounds.dimensions(self) -> Size { @low.size }
+
+pub fn Bounds.width(self, axis: Size) -> F64 { @high[axis] - @low[axis] }
+
+pub fn Bounds.contains(self, position: [F64]) -> Bool {
+  require position.size == @low.size
+
+  for axis, x in position {
+    if not @low[axis] <= x <= @high[axis] { return false }
+  }
+
+  true
+}
+
+// Whether a point at this position, with this spacing, would be too close to self.
+pub fn Point.crowds(self, position: [F64], spacing: F64) -> Bool {
+  is_within(@position, position, max(@spacing, spacing))
+}
+
+// Whether two positions are no more than `distance` apart. Where rounding leaves that in doubt the
+// answer is true, so false means that they really are farther apart.
+pub fn is_within(a: [F64], b: [F64], distance: F64) -> Bool {
+  require a.size == b.size
+
+  var sum = 0.0
+  for axis in 0..a.size {
+    gap = (a[axis] - b[axis]).abs()
+    if gap > distance { return false }
+
+    // Dividing first keeps the square from overflowing or vanishing, whatever the units are.
+    share = gap / distance
+    sum += share * share
+  }
+
+  // The margin is several times what rounding can add to the sum.
+  sum <= 1.0 + F64(a.size + 4) * 4.0 * F64.epsilon()
+}

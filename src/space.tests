@@ -1,0 +1,50 @@
+import math
+import random
+
+test "a box includes its faces, and nothing beyond them" {
+  bounds = Bounds { low: [0.0, -1.0], high: [2.0, 1.0] }
+  expect bounds.contains([0.0, 1.0]) and bounds.contains([2.0, -1.0])
+  expect not bounds.contains([2.1, 0.0]) and not bounds.contains([1.0, -1.1])
+  expect not bounds.contains([F64.nan(), 0.0])
+}
+
+test "distance is Euclidean, in tiny and huge units too" {
+  unit = each(1.0, 1e-300, 1e300, 1e-315)
+  a = [unit, unit]
+  b = [4.0 * unit, -3.0 * unit]
+  expect is_within(a, b, 5.001 * unit) and not is_within(a, b, 4.999 * unit)
+}
+
+test "positions whose gap overflows are far apart" {
+  expect not is_within([F64.min_value()], [F64.max_value()], F64.max_value())
+}
+
+test "the larger of two spacings decides" {
+  point = Point { position: [0.0], spacing: 2.0 }
+  expect point.crowds([1.5], 1.0) and not point.crowds([2.5], 1.0)
+  expect point.crowds([2.5], 3.0) and not point.crowds([3.5], 3.0)
+}
+
+// Compares the squares with no rounding at all.
+fn is_exactly_farther(a: [F64], b: [F64], distance: F64) -> Bool {
+  var excess = math.ExactSum.new()
+  excess.add_dot(a, a)
+  excess.add_dot(b, b)
+  excess.add_dot(a, b.map(x => -2.0 * x))
+  excess.add_product(distance, -distance)
+  excess.value() > 0.0
+}
+
+test "rounding never lets a close pair through, and only holds back a near tie" (seed: u32) {
+  var rng = random.new(seed)
+  dimensions = rng.between(1, 40)
+  a = List.filled_by(dimensions, _ => rng.normal())
+  b = List.filled_by(dimensions, _ => rng.normal())
+  length = math.sum_of_pairs(a, b, (x, y) => (x - y) * (x - y)).sqrt()
+  for nudge in -200..=20 {
+    distance = length * (1.0 + F64(nudge) * F64.epsilon())
+    expect is_within(a, b, distance) or is_exactly_farther(a, b, distance)
+  }
+
+  expect not is_within(a, b, length * (1.0 - 1e-12))
+}
