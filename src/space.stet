@@ -10,6 +10,15 @@ pub fn Bounds.dimensions(self) -> Size { @low.size }
 
 pub fn Bounds.width(self, axis: Size) -> F64 { @high[axis] - @low[axis] }
 
+pub fn Bounds.widest_axis(self) -> Size {
+  var widest = 0
+  for axis in 1..@low.size {
+    if @width(axis) > @width(widest) { widest = axis }
+  }
+
+  widest
+}
+
 pub fn Bounds.contains(self, position: [F64]) -> Bool {
   require position.size == @low.size
 
