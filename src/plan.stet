@@ -1,0 +1,59 @@
+// What a caller asks for, and the ways that it can be wrong.
+
+import ./space { Bounds }
+
+pub data Plan {
+  // Opposite corners of the bounding box, with a coordinate for each dimension.
+  low: List<F64>,
+  high: List<F64>,
+  // The least and the most that the spacing function returns.
+  min_spacing: F64,
+  max_spacing: F64,
+  // Growth from a point stops after this many misses in a row. More leaves fewer gaps.
+  attempts: Size = 30,
+  // How many random positions in the box are tried as starting points.
+  start_attempts: Size = 1000,
+}
+
+pub type Problem =
+  | bad_dimensions
+  | bad_axis(Size)
+  | bad_spacing_limits
+  | spacing_outside_limits(List<F64>, F64)
+  | bad_random_number(F64)
+
+Problem is Shown {
+  fn text(self) -> Text {
+    match self {
+      :bad_dimensions => "low and high need the same number of coordinates, and at least one"
+      :bad_axis(axis) => "axis {axis} of the box needs low <= high, and a finite width"
+      :bad_spacing_limits => "the spacing limits need to be finite, with 0 < min <= max"
+      :spacing_outside_limits(position, spacing) =>
+        "the spacing at {position} is {spacing}, which is outside the stated limits"
+      :bad_random_number(number) => "the random number {number} isn't at least 0 and less than 1"
+    }
+  }
+}
+
+// Returns the plan's box, if the plan makes sense.
+pub fn Plan.check(self) -> Bounds fails Problem {
+  if @low.is_empty() or @low.size != @high.size { fail :bad_dimensions }
+  bounds = Bounds { low: @low, high: @high }
+  for axis in 0..bounds.dimensions() {
+    if not 0.0 <= bounds.width(axis) <= F64.max_value() { fail :bad_axis(axis) }
+  }
+
+  if not 0.0 < @min_spacing <= @max_spacing <= F64.max_value() { fail :bad_spacing_limits }
+  bounds
+}
+
+// Passes on what the spacing function gave for a position, if that's within the limits.
+pub fn Plan.check_spacing(self, position: [F64], spacing: F64) -> F64 fails Problem {
+  if not @min_spacing <= spacing <= @max_spacing { fail :spacing_outside_limits(position, spacing) }
+  spacing
+}
+
+pub fn check_random(number: F64) -> F64 fails Problem {
+  if not 0.0 <= number < 1.0 { fail :bad_random_number(number) }
+  number
+}
