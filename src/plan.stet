@@ -36,7 +36,7 @@ Problem is Shown {
 }
 
 // Returns the plan's box, if the plan makes sense.
-pub fn Plan.check(self) -> Bounds fails Problem {
+internal fn Plan.check(self) -> Bounds fails Problem {
   if @low.is_empty() or @low.size != @high.size { fail :bad_dimensions }
   bounds = Bounds { low: @low, high: @high }
   for axis in 0..bounds.dimensions() {
@@ -48,7 +48,7 @@ pub fn Plan.check(self) -> Bounds fails Problem {
 }
 
 // Passes on what the spacing function gave for a position, if that's within the limits.
-pub fn Plan.check_spacing(self, position: [F64], spacing: F64) -> F64 fails Problem {
+internal fn Plan.check_spacing(self, position: [F64], spacing: F64) -> F64 fails Problem {
   if not @min_spacing <= spacing <= @max_spacing { fail :spacing_outside_limits(position, spacing) }
   spacing
 }

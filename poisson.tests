@@ -1,0 +1,135 @@
+import math
+import random
+
+fn cube(dimensions: Size, side: F64, min_spacing: F64 = 1.0, max_spacing: F64 = 1.0) -> Plan {
+  low = List.filled(dimensions, 0.0)
+  Plan { low, high: List.filled(dimensions, side), min_spacing, max_spacing }
+}
+
+// Fills the whole box, at the plan's least spacing.
+fn fill(plan: Plan, seed: Int = 1) -> List<Point> {
+  var rng = random.new(seed)
+  scatter(plan, _ => true, _ => plan.min_spacing, () => rng.float())
+}
+
+// The checks from here on use none of the package's own geometry.
+fn distance(a: [F64], b: [F64]) -> F64 {
+  var length = 0.0
+  for axis, x in a { length = length.hypot(x - b[axis]) }
+  length
+}
+
+fn expect_rules(
+  plan: Plan,
+  points: [Point],
+  is_inside: fn([F64]) -> Bool,
+  spacing_at: fn([F64]) -> F64,
+) {
+  for i, point in points {
+    expect point.spacing == spacing_at(point.position)
+    expect point.position.size == plan.low.size and is_inside(point.position)
+    for axis, x in point.position { expect plan.low[axis] <= x <= plan.high[axis] }
+    for other in points[..i] {
+      expect distance(point.position, other.position) >= max(point.spacing, other.spacing)
+    }
+  }
+}
+
+fn has_point_near(points: [Point], position: [F64], limit: F64) -> Bool {
+  points.any(point => distance(point.position, position) < limit)
+}
+
+fn is_off_the_stripes(at: [F64]) -> Bool { math.sum(at).floor_mod(3.0) < 2.0 }
+
+fn wavy_spacing(at: [F64]) -> F64 { 1.0 + 2.0 * (at[0] * 0.7).sin().abs() }
+
+test "points stay in the region and keep their distance" (seed: u32) {
+  var rng = random.new(seed)
+  (dimensions, side) = [(1, 100.0), (2, 14.0), (3, 6.0), (5, 2.5)][rng.below(4)]
+  plan = Plan { ..cube(dimensions, side, 1.0, 3.0), start_attempts: 30 }
+  points = scatter(plan, is_off_the_stripes, wavy_spacing, () => rng.float())
+  expect not points.is_empty()
+  expect_rules(plan, points, is_off_the_stripes, wavy_spacing)
+}
+
+type Eighth = Int where 0 <= it < 8
+
+test "the rules hold on numbers that are far from random" (numbers: List<Eighth>, last: Eighth) {
+  plan = Plan { ..cube(2, 6.0, 1.0, 3.0), start_attempts: 20 }
+  cycle = numbers + [last]
+  var drawn = 0
+  points = scatter(plan, is_off_the_stripes, wavy_spacing, () => {
+    drawn += 1
+    F64(cycle[drawn % cycle.size]) / 8.0
+  })
+
+  expect_rules(plan, points, is_off_the_stripes, wavy_spacing)
+}
+
+test "the same numbers give the same scatter, and others give another" {
+  plan = cube(2, 10.0)
+  expect fill(plan, 5) == fill(plan, 5) and fill(plan, 5) != fill(plan, 6)
+}
+
+test "growth from one start fills a square, and leaves no large gap" {
+  points = fill(Plan { ..cube(2, 20.0), start_attempts: 1 }, each(1..=3))
+  expect 250 <= points.size <= 310
+  for x in 0..=20 {
+    for y in 0..=20 { expect has_point_near(points, [F64(x), F64(y)], 1.5) }
+  }
+}
+
+test "random starts find both of two islands" {
+  var rng = random.new(1)
+  points = scatter(cube(2, 30.0), at => at[0] < 5.0 or at[0] > 25.0, _ => 1.0, () => rng.float())
+  expect points.count(point => point.position[0] < 5.0) > 90
+  expect points.count(point => point.position[0] > 25.0) > 90
+}
+
+test "an empty region has no points, and a box smaller than the spacing has one" {
+  var rng = random.new(1)
+  expect scatter(cube(2, 9.0), _ => false, _ => 1.0, () => rng.float()).is_empty()
+  expect fill(cube(3, each(0.0, 0.5))).size == 1
+}
+
+test "units make no difference" {
+  unit = each(1e-300, 1e300)
+  plan = cube(2, 8.0 * unit, unit, unit)
+  points = fill(plan)
+  expect points.size == fill(cube(2, 8.0)).size
+  expect_rules(plan, points, _ => true, _ => unit)
+}
+
+test "it ends where floats are coarser than the spacing" {
+  plan = Plan { ..cube(1, 1e17 + 64.0), low: [1e17] }
+  expect fill(plan).map(point => point.position[0] - 1e17).sorted() == [0.0, 16.0, 32.0, 48.0, 64.0]
+}
+
+test "a bad plan, spacing or random number fails the call" {
+  plan = cube(1, 8.0)
+  expect fill(cube(0, 8.0)) fails Problem.bad_dimensions
+  expect scatter(plan, _ => true, _ => 3.0, () => 0.5) fails Problem.spacing_outside_limits(_, _)
+  good_count = each(0..8)
+  var drawn = 0
+  expect scatter(
+    plan,
+    _ => true,
+    _ => 1.0,
+    () => {
+      drawn += 1
+      if drawn == good_count + 1 { 1.0 } else { 0.5 }
+    },
+  ) fails Problem.bad_random_number(_)
+}
+
+data OutOfNumbers {}
+
+test "the caller's own failure stops the scatter" {
+  var numbers: List<F64> = [0.1, 0.2, 0.3]
+  expect scatter(
+    cube(2, 8.0),
+    _ => true,
+    _ => 1.0,
+    () => { numbers.pop() else fail OutOfNumbers {} },
+  ) fails OutOfNumbers {}
+}

@@ -1,0 +1,85 @@
+// Bridson's method: each point tries to add others around it, until it runs out of room.
+
+import ./draws
+import ./index { Index }
+import ./plan { Plan, Problem, check_random }
+import ./space { Bounds, Point }
+
+pub type Growth {
+  plan: Plan,
+  bounds: Bounds,
+  index: Index,
+  // The ids of the points that haven't yet been grown from.
+  active: List<Size>,
+}
+
+pub fn Growth.new(plan: Plan) -> Growth fails Problem {
+  bounds = plan.check()
+  Growth { plan, bounds, index: Index.new(bounds), active: [] }
+}
+
+pub fn Growth.into_points(take self) -> List<Point> { @index.into_points() }
+
+// Tries to add a point at a random position in the box.
+pub fn Growth.try_start<E>(
+  edit self,
+  is_inside: fn([F64]) -> Bool fails E,
+  spacing_at: fn([F64]) -> F64 fails E,
+  random: fn() -> F64 fails E,
+) fails Problem | E {
+  var position = List.filled(@bounds.dimensions(), 0.0)
+  draws.anywhere(edit position, @bounds, () => check_random(random()))
+  _ = @try_add(position, is_inside, spacing_at)
+}
+
+// Grows from the active points, in random order, until there are none.
+pub fn Growth.spread<E>(
+  edit self,
+  is_inside: fn([F64]) -> Bool fails E,
+  spacing_at: fn([F64]) -> F64 fails E,
+  random: fn() -> F64 fails E,
+) fails Problem | E {
+  while not @active.is_empty() {
+    id = @active.swap_remove(draws.choice(@active.size, check_random(random())))
+    @surround(copy @index.points[id], is_inside, spacing_at, random)
+  }
+}
+
+// Adds points between one and two spacings from the parent, until too many tries in a row miss.
+fn Growth.surround<E>(
+  edit self,
+  parent: Point,
+  is_inside: fn([F64]) -> Bool fails E,
+  spacing_at: fn([F64]) -> F64 fails E,
+  random: fn() -> F64 fails E,
+) fails Problem | E {
+  var heading = List.filled(@bounds.dimensions(), 0.0)
+  var position = List.filled(@bounds.dimensions(), 0.0)
+  var misses = 0
+  while misses < @plan.attempts {
+    misses += 1
+    draws.direction(edit heading, () => check_random(random()))
+    if not draws.normalize(edit heading) { continue }
+
+    // Every distance is as likely. Even chances by volume would, in many dimensions, put nearly all
+    // tries at the far edge, and leave the scatter loose.
+    distance = parent.spacing * (1.0 + check_random(random()))
+    for axis, edit x in position { x = parent.position[axis] + heading[axis] * distance }
+    if @try_add(position, is_inside, spacing_at) { misses = 0 }
+  }
+}
+
+// Adds a point at this position if the rules allow it, and says whether they did.
+fn Growth.try_add<E>(
+  edit self,
+  position: [F64],
+  is_inside: fn([F64]) -> Bool fails E,
+  spacing_at: fn([F64]) -> F64 fails E,
+) -> Bool fails Problem | E {
+  if not @bounds.contains(position) or not is_inside(position) { return false }
+  spacing = @plan.check_spacing(position, spacing_at(position))
+  if @index.find_crowding(position, spacing) is not none { return false }
+  @active.push(@index.points.size)
+  @index.add(Point { position, spacing })
+  true
+}
