@@ -15,8 +15,9 @@ pub type Plan = plans.Plan
 pub type Problem = plans.Problem
 pub type Point = space.Point
 
-// Returns points that are in the plan's box and pass `is_inside`. No two are closer than the larger
-// of their spacings.
+// Returns the plan's placed points, in their order, and then the new ones. Each new point is in the
+// plan's box and passes `is_inside`, and no other point is closer to it than the larger of their
+// two spacings.
 //
 // `spacing_at` has to stay within the plan's limits, and `random` has to give numbers that are at
 // least 0 and less than 1. If one of the three functions fails, so does this call.
@@ -26,7 +27,8 @@ pub fn scatter<E>(
   spacing_at: fn([F64]) -> F64 fails E,
   random: fn() -> F64 fails E,
 ) -> List<Point> fails Problem | E {
-  var growth = Growth.new(plan)
+  var growth = Growth.new(plan, spacing_at)
+  growth.spread(is_inside, spacing_at, random)
   for _ in 0..plan.start_attempts {
     growth.try_start(is_inside, spacing_at, random)
     growth.spread(is_inside, spacing_at, random)

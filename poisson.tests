@@ -25,8 +25,10 @@ fn expect_rules(
   is_inside: fn([F64]) -> Bool,
   spacing_at: fn([F64]) -> F64,
 ) {
+  expect points[..plan.placed.size].map(point => point.position) == plan.placed
   for i, point in points {
     expect point.spacing == spacing_at(point.position)
+    if i < plan.placed.size { continue }
     expect point.position.size == plan.low.size and is_inside(point.position)
     for axis, x in point.position { expect plan.low[axis] <= x <= plan.high[axis] }
     for other in points[..i] {
@@ -46,7 +48,13 @@ fn wavy_spacing(at: [F64]) -> F64 { 1.0 + 2.0 * (at[0] * 0.7).sin().abs() }
 test "points stay in the region and keep their distance" (seed: u32) {
   var rng = random.new(seed)
   (dimensions, side) = [(1, 100.0), (2, 14.0), (3, 6.0), (5, 2.5)][rng.below(4)]
-  plan = Plan { ..cube(dimensions, side, 1.0, 3.0), start_attempts: 30 }
+
+  // Some of these are outside the region or the box, and some crowd each other.
+  placed = List.filled_by(rng.below(6), _ => {
+    List.filled_by(dimensions, _ => side * (1.4 * rng.float() - 0.2))
+  })
+
+  plan = Plan { ..cube(dimensions, side, 1.0, 3.0), placed, start_attempts: 30 }
   points = scatter(plan, is_off_the_stripes, wavy_spacing, () => rng.float())
   expect not points.is_empty()
   expect_rules(plan, points, is_off_the_stripes, wavy_spacing)
@@ -84,6 +92,41 @@ test "random starts find both of two islands" {
   points = scatter(cube(2, 30.0), at => at[0] < 5.0 or at[0] > 25.0, _ => 1.0, () => rng.float())
   expect points.count(point => point.position[0] < 5.0) > 90
   expect points.count(point => point.position[0] > 25.0) > 90
+}
+
+test "with no random starts, only an island with a placed point is filled" {
+  var rng = random.new(1)
+  plan = Plan { ..cube(2, 30.0), placed: [[2.0, 2.0]], start_attempts: 0 }
+  points = scatter(plan, at => at[0] < 5.0 or at[0] > 25.0, _ => 1.0, () => rng.float())
+  expect points.size > 90 and points.all(point => point.position[0] < 5.0)
+}
+
+test "placed points are kept in a heap, and when nothing else fits" {
+  plan = Plan { ..cube(2, each(0.1, 6.0)), placed: List.filled(40, [0.05, 0.05]) }
+  points = fill(plan)
+  expect (points.size == 40) == (plan.high[0] == 0.1)
+  expect_rules(plan, points, _ => true, _ => 1.0)
+}
+
+test "a placed point outside the box still keeps new ones away" {
+  var rng = random.new(1)
+  plan = Plan { ..cube(2, 10.0, 1.0, 8.0), placed: [[-2.0, 5.0]] }
+  points = scatter(plan, _ => true, at => if at[0] < 0.0 { 8.0 } else { 1.0 }, () => rng.float())
+  expect points.size > 20 and not has_point_near(points[1..], [-2.0, 5.0], 8.0)
+}
+
+test "a placed point that nothing can grow from doesn't leave the region empty" {
+  expect fill(Plan { ..cube(2, 10.0), placed: [[500.0, 500.0]] }).size > 60
+}
+
+test "a placed point's spacing has to be within the limits too" {
+  plan = Plan { ..cube(1, 8.0), placed: [[-1.0]] }
+  expect scatter(
+    plan,
+    _ => true,
+    at => at[0].sign(),
+    () => 0.5,
+  ) fails Problem.spacing_outside_limits(_, _)
 }
 
 test "an empty region has no points, and a box smaller than the spacing has one" {

@@ -13,9 +13,15 @@ pub type Growth {
   active: List<Size>,
 }
 
-pub fn Growth.new(plan: Plan) -> Growth fails Problem {
+// Begins with the plan's placed points, all of them active.
+pub fn Growth.new<E>(plan: Plan, spacing_at: fn([F64]) -> F64 fails E) -> Growth fails Problem | E {
   bounds = plan.check()
-  Growth { plan, bounds, index: Index.new(bounds), active: [] }
+  var index = Index.new(bounds)
+  for position in plan.placed {
+    index.add(Point { position, spacing: plan.check_spacing(position, spacing_at(position)) })
+  }
+
+  Growth { plan, bounds, index, active: List.filled_by(plan.placed.size, id => id) }
 }
 
 pub fn Growth.into_points(take self) -> List<Point> { @index.into_points() }

@@ -9,9 +9,13 @@ pub data Plan {
   // The least and the most that the spacing function returns.
   min_spacing: F64,
   max_spacing: F64,
+  // Points that are already there. They may crowd each other, and lie outside the region or the
+  // box.
+  placed: List<List<F64>> = [],
   // Growth from a point stops after this many misses in a row. More leaves fewer gaps.
   attempts: Size = 30,
-  // How many random positions in the box are tried as starting points.
+  // How many random positions in the box are tried as starting points, once growth from the placed
+  // points has ended. With 0, the scatter only grows from those.
   start_attempts: Size = 1000,
 }
 
@@ -19,6 +23,7 @@ pub type Problem =
   | bad_dimensions
   | bad_axis(Size)
   | bad_spacing_limits
+  | bad_placed_point(Size)
   | spacing_outside_limits(List<F64>, F64)
   | bad_random_number(F64)
 
@@ -28,6 +33,7 @@ Problem is Shown {
       :bad_dimensions => "low and high need the same number of coordinates, and at least one"
       :bad_axis(axis) => "axis {axis} of the box needs low <= high, and a finite width"
       :bad_spacing_limits => "the spacing limits need to be finite, with 0 < min <= max"
+      :bad_placed_point(at) => "placed point {at} needs a finite coordinate for each dimension"
       :spacing_outside_limits(position, spacing) =>
         "the spacing at {position} is {spacing}, which is outside the stated limits"
       :bad_random_number(number) => "the random number {number} isn't at least 0 and less than 1"
@@ -44,6 +50,12 @@ internal fn Plan.check(self) -> Bounds fails Problem {
   }
 
   if not 0.0 < @min_spacing <= @max_spacing <= F64.max_value() { fail :bad_spacing_limits }
+  for at, position in @placed {
+    if position.size != @low.size or position.any(x => not x.is_finite()) {
+      fail :bad_placed_point(at)
+    }
+  }
+
   bounds
 }
 

@@ -21,6 +21,12 @@ test "the spacing limits are positive, finite and in order" {
   expect Plan { ..square, min_spacing, max_spacing }.check() fails :bad_spacing_limits
 }
 
+test "a placed point can be anywhere, but needs the box's dimensions" {
+  expect Plan { ..square, placed: [[-1e300, 50.0]] }.check() succeeds
+  bad: List<F64> = each([], [1.0], [1.0, 2.0, 3.0], [1.0, F64.nan()], [F64.infinity(), 1.0])
+  expect Plan { ..square, placed: [[1.0, 1.0], bad] }.check() fails :bad_placed_point(1)
+}
+
 test "a spacing may reach its limits, but not pass them" {
   expect square.check_spacing([3.0, 4.0], 1.0) == 1.0
   expect square.check_spacing([3.0, 4.0], 2.0) == 2.0
