@@ -87,6 +87,25 @@ test "growth from one start fills a square, and leaves no large gap" {
   }
 }
 
+test "growth crosses from a dense area to a sparse one, at a step or up a steep slope" {
+  var rng = random.new(each(1..=3))
+  slope = each(0.8, 1000.0)
+  plan = Plan {
+    ..cube(2, 120.0, 1.0, 12.0),
+    high: [120.0, 30.0],
+    placed: [[1.0, 1.0]],
+    start_attempts: 0,
+  }
+
+  points = scatter(
+    plan,
+    _ => true,
+    at => (1.0 + (at[0] - 3.0) * slope).clamp(1.0, 12.0),
+    () => rng.float(),
+  )
+  expect has_point_near(points, [120.0, 15.0], 18.0)
+}
+
 test "random starts find both of two islands" {
   var rng = random.new(1)
   points = scatter(cube(2, 30.0), at => at[0] < 5.0 or at[0] > 25.0, _ => 1.0, () => rng.float())

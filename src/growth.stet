@@ -5,6 +5,13 @@ import ./index { Index }
 import ./plan { Plan, Problem, check_random }
 import ./space { Bounds, Point }
 
+// A try may land where the spacing is larger than its distance from the parent. It then moves out
+// along its heading, since growth could otherwise never cross from a dense area to a sparse one.
+const tries_per_heading = 8
+
+// What came of trying a position. If it was crowded, this has the spacing there.
+type Outcome = added | outside | crowded(F64)
+
 pub type Growth {
   plan: Plan,
   bounds: Bounds,
@@ -69,23 +76,33 @@ fn Growth.surround<E>(
 
     // Every distance is as likely. Even chances by volume would, in many dimensions, put nearly all
     // tries at the far edge, and leave the scatter loose.
-    distance = parent.spacing * (1.0 + check_random(random()))
-    for axis, edit x in position { x = parent.position[axis] + heading[axis] * distance }
-    if @try_add(position, is_inside, spacing_at) { misses = 0 }
+    stretch = 1.0 + check_random(random())
+    var distance = parent.spacing * stretch
+    for _ in 0..tries_per_heading {
+      for axis, edit x in position { x = parent.position[axis] + heading[axis] * distance }
+      match @try_add(position, is_inside, spacing_at) {
+        :added => {
+          misses = 0
+          break
+        }
+        :crowded(spacing) if spacing > distance => distance = spacing * stretch
+        :crowded(_) | :outside => break
+      }
+    }
   }
 }
 
-// Adds a point at this position if the rules allow it, and says whether they did.
+// Adds a point at this position if the rules allow it.
 fn Growth.try_add<E>(
   edit self,
   position: [F64],
   is_inside: fn([F64]) -> Bool fails E,
   spacing_at: fn([F64]) -> F64 fails E,
-) -> Bool fails Problem | E {
-  if not @bounds.contains(position) or not is_inside(position) { return false }
+) -> Outcome fails Problem | E {
+  if not @bounds.contains(position) or not is_inside(position) { return :outside }
   spacing = @plan.check_spacing(position, spacing_at(position))
-  if @index.find_crowding(position, spacing) is not none { return false }
+  if @index.find_crowding(position, spacing) is not none { return :crowded(spacing) }
   @active.push(@index.points.size)
   @index.add(Point { position, spacing })
-  true
+  :added
 }
