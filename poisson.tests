@@ -106,6 +106,18 @@ test "growth crosses from a dense area to a sparse one, at a step or up a steep 
   expect has_point_near(points, [120.0, 15.0], 18.0)
 }
 
+test "growth runs the length of a thin or flat box" {
+  plan = Plan { ..cube(3, 100.0), high: [100.0, each(0.0, 0.001, 0.3), 0.0], start_attempts: 1 }
+  points = fill(plan, each(1..=3))
+  for x in 0..=100 { expect has_point_near(points, [F64(x), 0.0, 0.0], 1.5) }
+  expect_rules(plan, points, _ => true, _ => 1.0)
+}
+
+test "growth gets out of a corner in many dimensions" {
+  plan = Plan { ..cube(12, 1.0), placed: [List.filled(12, 0.0)], start_attempts: 0 }
+  expect fill(plan).size > 50
+}
+
 test "random starts find both of two islands" {
   var rng = random.new(1)
   points = scatter(cube(2, 30.0), at => at[0] < 5.0 or at[0] > 25.0, _ => 1.0, () => rng.float())

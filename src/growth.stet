@@ -72,6 +72,7 @@ fn Growth.surround<E>(
   while misses < @plan.attempts {
     misses += 1
     draws.direction(edit heading, () => check_random(random()))
+    @bounds.flatten(edit heading, parent.spacing)
     if not draws.normalize(edit heading) { continue }
 
     // Every distance is as likely. Even chances by volume would, in many dimensions, put nearly all
@@ -79,7 +80,7 @@ fn Growth.surround<E>(
     stretch = 1.0 + check_random(random())
     var distance = parent.spacing * stretch
     for _ in 0..tries_per_heading {
-      for axis, edit x in position { x = parent.position[axis] + heading[axis] * distance }
+      @bounds.step(edit position, parent.position, heading, distance)
       match @try_add(position, is_inside, spacing_at) {
         :added => {
           misses = 0

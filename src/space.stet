@@ -29,6 +29,25 @@ pub fn Bounds.contains(self, position: [F64]) -> Bool {
   true
 }
 
+// Turns a heading away from the axes on which the box is thin for this spacing. Otherwise nearly
+// every step in a thin box would leave it, and every step in a flat one.
+pub fn Bounds.flatten(self, edit heading: [F64], spacing: F64) {
+  for axis, edit x in heading {
+    room = @width(axis) / 4.0
+    if room < spacing { x *= room / spacing }
+  }
+}
+
+// Puts `position` at a distance from `origin`. It goes the opposite way on any axis where it would
+// leave the box, because in many dimensions nearly every point is close to some faces.
+pub fn Bounds.step(self, edit position: [F64], origin: [F64], heading: [F64], distance: F64) {
+  for axis, edit x in position {
+    offset = heading[axis] * distance
+    x = origin[axis] + offset
+    if not @low[axis] <= x <= @high[axis] { x = origin[axis] - offset }
+  }
+}
+
 // Whether a point at this position, with this spacing, would be too close to self.
 pub fn Point.crowds(self, position: [F64], spacing: F64) -> Bool {
   is_within(@position, position, max(@spacing, spacing))

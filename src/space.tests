@@ -8,6 +8,12 @@ test "a box includes its faces, and nothing beyond them" {
   expect not bounds.contains([F64.nan(), 0.0])
 }
 
+test "a step turns back on just the axes where it would leave the box" {
+  var position = [0.0, 0.0]
+  Bounds { low: [0.0, 0.0], high: [9.0, 9.0] }.step(edit position, [1.0, 8.0], [0.6, 0.8], 5.0)
+  expect position == [4.0, 4.0]
+}
+
 test "distance is Euclidean, in tiny and huge units too" {
   unit = each(1.0, 1e-300, 1e300, 1e-315)
   a = [unit, unit]
