@@ -139,6 +139,29 @@ test "placed points are kept in a heap, and when nothing else fits" {
   expect_rules(plan, points, _ => true, _ => 1.0)
 }
 
+test "a heap of placed points is hardly more work than one" {
+  placed: List<List<F64>> = List.filled_by(3000, i => [3.0 + F64(i) * 1e-5, 3.0])
+  var rng = random.new(1), drawn = 0
+  points = scatter(
+    Plan { ..cube(2, 6.0), placed, start_attempts: 0 },
+    _ => true,
+    _ => 1.0,
+    () => {
+      drawn += 1
+      rng.float()
+    },
+  )
+
+  expect points.size > 3020 and drawn < 10_000
+}
+
+test "a placed point with a large spacing grows, though a small one is beside it" {
+  var rng = random.new(1)
+  plan = Plan { ..cube(1, 30.0, 1.0, 8.0), placed: [[0.1], [0.0]], start_attempts: 0 }
+  points = scatter(plan, _ => true, at => if at[0] == 0.0 { 8.0 } else { 1.0 }, () => rng.float())
+  expect points.size > 10
+}
+
 test "a placed point outside the box still keeps new ones away" {
   var rng = random.new(1)
   plan = Plan { ..cube(2, 10.0, 1.0, 8.0), placed: [[-2.0, 5.0]] }

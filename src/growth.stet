@@ -20,15 +20,34 @@ pub type Growth {
   active: List<Size>,
 }
 
-// Begins with the plan's placed points, all of them active.
+// Begins with the plan's placed points.
 pub fn Growth.new<E>(plan: Plan, spacing_at: fn([F64]) -> F64 fails E) -> Growth fails Problem | E {
   bounds = plan.check()
-  var index = Index.new(bounds)
+  var extent = copy bounds
+  for position in plan.placed { extent.enclose(position) }
+  var index = Index.new(extent)
   for position in plan.placed {
     index.add(Point { position, spacing: plan.check_spacing(position, spacing_at(position)) })
   }
 
-  Growth { plan, bounds, index, active: List.filled_by(plan.placed.size, id => id) }
+  active = worth_growing(index.points, extent)
+  Growth { plan, bounds, index, active }
+}
+
+// Returns the ids of the placed points to grow from. It leaves out one that's well inside the
+// spacing of a chosen one, which would reach nearly the same ground. Otherwise each point in a heap
+// would search the whole heap.
+fn worth_growing(placed: [Point], extent: Bounds) -> List<Size> {
+  var ids: List<Size> = List.filled_by(placed.size, id => id), chosen = Index.new(extent)
+  ids.sort_by(id => -placed[id].spacing)
+  ids.retain(id => {
+    core = Point { ..placed[id], spacing: placed[id].spacing / 4.0 }
+    is_apart = chosen.find_crowding(core.position, core.spacing) is none
+    if is_apart { chosen.add(core) }
+    is_apart
+  })
+
+  ids
 }
 
 pub fn Growth.into_points(take self) -> List<Point> { @index.into_points() }

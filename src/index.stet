@@ -13,7 +13,7 @@ pub type Index { pub readonly points: List<Point>, root: Node }
 
 type Node = leaf(Leaf) | fork(Fork)
 
-// The cell only says where to cut. A point may lie outside it, as a pre-placed one can.
+// The cell only says where to cut. A point that lies outside it is still found.
 type Leaf { ids: List<Size>, cell: Bounds }
 
 // Points whose coordinate on the axis is less than `at` are below, and the rest are above.

@@ -19,6 +19,14 @@ pub fn Bounds.widest_axis(self) -> Size {
   widest
 }
 
+// Widens the box as far as it takes to contain this position.
+pub fn Bounds.enclose(edit self, position: [F64]) {
+  for axis, x in position {
+    @low[axis] = min(@low[axis], x)
+    @high[axis] = max(@high[axis], x)
+  }
+}
+
 pub fn Bounds.contains(self, position: [F64]) -> Bool {
   require position.size == @low.size
 
