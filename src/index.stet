@@ -8,6 +8,10 @@ import ./space { Bounds, Point }
 
 const leaf_capacity = 16
 
+// A cell that's more spacings wide than this has its exponent halved, and not its width. A box of
+// 1e300 would otherwise take a thousand cuts on each axis.
+const vast_width = 1e7
+
 // A point's id is its place in `points`.
 pub type Index { pub readonly points: List<Point>, root: Node }
 
@@ -82,8 +86,15 @@ fn Leaf.choose_cut(self, newest: Point) -> (Size, F64)? {
   // Pre-placed points may be in a heap, which no number of cuts would part.
   axis = @cell.widest_axis()
   if @cell.width(axis) < newest.spacing / 2.0 { return none }
-  middle = @cell.low[axis] / 2.0 + @cell.high[axis] / 2.0
-  if @cell.low[axis] < middle < @cell.high[axis] { (axis, middle) } else { none }
+  (low, high) = (@cell.low[axis], @cell.high[axis])
+  is_vast = high - low > vast_width * newest.spacing
+  middle = if is_vast { middle_float(low, high) } else { low / 2.0 + high / 2.0 }
+  if low < middle < high { (axis, middle) } else { none }
+}
+
+// Returns the float that has as many others between it and `low` as between it and `high`.
+fn middle_float(low: F64, high: F64) -> F64 {
+  F64.from_ordered_bits(low.ordered_bits() / 2 + high.ordered_bits() / 2)
 }
 
 fn Leaf.cut(self, points: [Point], axis: Size, at: F64) -> Fork {

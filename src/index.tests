@@ -39,6 +39,13 @@ test "points that arrive in order make a shallow tree" {
   expect index.root.depth() == 8
 }
 
+test "a vast box makes a shallow tree" {
+  var index = Index.new(Bounds { low: [F64.min_value()], high: [F64.max_value()] })
+  for x in -500..500 { index.add(Point { position: [F64(x)], spacing: 1.0 }) }
+  expect index.root.depth() < 40
+  for x in -500..500 { expect index.find_crowding([F64(x)], 0.1) is not none }
+}
+
 test "a heap of points isn't cut for ever" {
   var index = Index.new(cube(2, 64.0))
   x = each(5.0, -100.0)
