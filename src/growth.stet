@@ -1,5 +1,6 @@
 // Bridson's method: each point tries to add others around it, until it runs out of room.
 
+import ./blockers { Blockers }
 import ./draws
 import ./index { Index }
 import ./plan { Plan, Problem, check_random }
@@ -9,8 +10,9 @@ import ./space { Bounds, Point }
 // along its heading, since growth could otherwise never cross from a dense area to a sparse one.
 const tries_per_heading = 8
 
-// What came of trying a position. If it was crowded, this has the spacing there.
-type Outcome = added | outside | crowded(F64)
+// What came of trying a position. If it was crowded, this has the id of a point that's in the way,
+// and the spacing at the position.
+type Outcome = added(Size) | outside | crowded(Size, F64)
 
 pub type Growth {
   plan: Plan,
@@ -87,7 +89,7 @@ fn Growth.surround<E>(
 ) fails Problem | E {
   var heading = List.filled(@bounds.dimensions(), 0.0)
   var position = List.filled(@bounds.dimensions(), 0.0)
-  var misses = 0
+  var blockers = Blockers.new(), misses = 0
   while misses < @plan.attempts {
     misses += 1
     draws.direction(edit heading, () => check_random(random()))
@@ -100,13 +102,19 @@ fn Growth.surround<E>(
     var distance = parent.spacing * stretch
     for _ in 0..tries_per_heading {
       @bounds.step(edit position, parent.position, heading, distance)
+      if blockers.cover(position) { break }
       match @try_add(position, is_inside, spacing_at) {
-        :added => {
+        :added(id) => {
+          blockers.add(@index.points[id])
           misses = 0
           break
         }
-        :crowded(spacing) if spacing > distance => distance = spacing * stretch
-        :crowded(_) | :outside => break
+        :crowded(_, spacing) if spacing > distance => distance = spacing * stretch
+        :crowded(id, _) => {
+          blockers.add(@index.points[id])
+          break
+        }
+        :outside => break
       }
     }
   }
@@ -121,8 +129,9 @@ fn Growth.try_add<E>(
 ) -> Outcome fails Problem | E {
   if not @bounds.contains(position) or not is_inside(position) { return :outside }
   spacing = @plan.check_spacing(position, spacing_at(position))
-  if @index.find_crowding(position, spacing) is not none { return :crowded(spacing) }
-  @active.push(@index.points.size)
+  if @index.find_crowding(position, spacing) is some(other) { return :crowded(other, spacing) }
+  id = @index.points.size
+  @active.push(id)
   @index.add(Point { position, spacing })
-  :added
+  :added(id)
 }

@@ -1,0 +1,31 @@
+// The few points that are known to be in the way around one parent. Most tries land near one of
+// them, and so cost neither a search of the index nor a call of the caller's functions.
+//
+// This only ever turns a try down, so its rounding can't let points crowd.
+
+import ./space { Point }
+
+// Each point is a row: the inverse of its spacing, and then its coordinates.
+pub type Blockers { rows: List<F64> }
+
+pub fn Blockers.new() -> Blockers { Blockers { rows: [] } }
+
+pub fn Blockers.add(edit self, point: Point) {
+  @rows.push(1.0 / point.spacing)
+  @rows.extend(point.position)
+}
+
+// Whether the position is within the spacing of any of the points.
+pub fn Blockers.cover(self, position: [F64]) -> Bool {
+  for row in @rows.chunks(position.size + 1) {
+    var sum = 0.0
+    for axis, x in position {
+      share = (x - row[axis + 1]) * row[0]
+      sum += share * share
+    }
+
+    if sum < 1.0 { return true }
+  }
+
+  false
+}
