@@ -17,13 +17,29 @@ pub fn anywhere<E>(edit position: [F64], bounds: Bounds, random: fn() -> F64 fai
 
 // Points `heading` in any direction, with even chances. Its length is arbitrary, and may be 0.
 pub fn direction<E>(edit heading: [F64], random: fn() -> F64 fails E) fails E {
-  // Independent normal coordinates favour no direction. Box and Muller's method makes two at once.
-  for axis in 0..heading.size by 2 {
-    angle = tau * random()
-    length = (-(1.0 - random()).ln()).sqrt()
-    heading[axis] = length * angle.cos()
-    if axis + 1 < heading.size { heading[axis + 1] = length * angle.sin() }
+  match heading.size {
+    1 => heading[0] = if random() < 0.5 { -1.0 } else { 1.0 }
+    2 => on_circle(edit heading, 1.0, random())
+    3 => {
+      // Every height on a sphere is as likely.
+      height = 2.0 * random() - 1.0
+      heading[2] = height
+      on_circle(edit heading, (1.0 - height * height).sqrt(), random())
+    }
+    else => {
+      // Independent normal coordinates favour no direction. This is Box and Muller's method.
+      for axis in 0..heading.size by 2 {
+        radius = (-(1.0 - random()).ln()).sqrt()
+        on_circle(edit heading[axis..], radius, random())
+      }
+    }
   }
+}
+
+// Sets the first coordinate, and the second if there is one.
+fn on_circle(edit coordinates: [F64], radius: F64, turns: F64) {
+  coordinates[0] = radius * (tau * turns).cos()
+  if coordinates.size > 1 { coordinates[1] = radius * (tau * turns).sin() }
 }
 
 // Gives `heading` a length of 1, or returns false if it has no direction.
