@@ -14,6 +14,7 @@ const vast_width = 1e7
 
 // A point's id is its place in `points`.
 pub type Index { pub readonly points: List<Point>, root: Node }
+  claim every id, point in @points { @root.leads_to(id, point) }
 
 type Node = leaf(Leaf) | fork(Fork)
 
@@ -28,23 +29,39 @@ type Fork { axis: Size, at: F64, below: Branch, above: Branch }
 type Branch { reach: F64, node: Box<Node> }
 
 pub fn Index.new(take bounds: Bounds) -> Index {
+  claim result.points.is_empty()
+
   Index { points: [], root: :leaf(Leaf { ids: [], cell: bounds }) }
 }
 
 // Adds a point, whether or not others crowd it.
 pub fn Index.add(edit self, take point: Point) {
+  claim identical(@points, old @points + [old point])
+
   @points.push(point)
   @root.insert(@points, @points.size - 1)
 }
 
 // Returns the id of a point that's too close to this position, if there is one.
 pub fn Index.find_crowding(self, position: [F64], spacing: F64) -> Size? {
+  claim if result is some(id) { id < @points.size and @points[id].crowds(position, spacing) }
+  claim if result is none {
+    every point in @points { is_clear_of(point, position, spacing) }
+  }
+
   @root.find_crowding(@points, position, spacing)
 }
 
 pub fn Index.into_points(take self) -> List<Point> { take @points }
 
 fn Node.find_crowding(self, points: [Point], position: [F64], spacing: F64) -> Size? {
+  claim if result is some(id) { id < points.size and points[id].crowds(position, spacing) }
+  claim if result is none {
+    every id, point in points {
+      if @leads_to(id, point) { is_clear_of(point, position, spacing) }
+    }
+  }
+
   match self {
     :leaf(leaf) => {
       for id in leaf.ids {
@@ -58,13 +75,18 @@ fn Node.find_crowding(self, points: [Point], position: [F64], spacing: F64) -> S
       near = if x < fork.at { fork.below } else { fork.above }
       far = if x < fork.at { fork.above } else { fork.below }
       if near.node.find_crowding(points, position, spacing) is some(id) { return id }
-      if (x - fork.at).abs() > max(far.reach, spacing) { return none }
+      if (fork.at - x).abs() > max(far.reach, spacing) { return none }
       far.node.find_crowding(points, position, spacing)
     }
   }
 }
 
 fn Node.insert(edit self, points: [Point], id: Size) {
+  claim id < points.size and @leads_to(id, points[id])
+  claim every other, point in points {
+    if (old self).leads_to(other, point) { @leads_to(other, point) }
+  }
+
   point = points[id]
   match edit self {
     :leaf(leaf) => {
@@ -98,10 +120,22 @@ fn middle_float(low: F64, high: F64) -> F64 {
 }
 
 fn Leaf.cut(self, points: [Point], axis: Size, at: F64) -> Fork {
-  var below = Leaf { ids: [], cell: @cell }, above = Leaf { ids: [], cell: @cell }
+  claim every id in @ids { id < points.size and result.leads_to(id, points[id]) }
+
+  var below = Leaf { ids: [], cell: copy @cell }, above = Leaf { ids: [], cell: copy @cell }
   below.cell.high[axis] = at
   above.cell.low[axis] = at
-  for id in @ids {
+  for done, id in @ids {
+    invariant every sorted in @ids[..done] {
+      sorted < points.size
+        and axis < points[sorted].position.size
+        and if points[sorted].position[axis] < at {
+          below.ids.has(sorted)
+        } else {
+          above.ids.has(sorted)
+        }
+    }
+
     if points[id].position[axis] < at { below.ids.push(id) } else { above.ids.push(id) }
   }
 
@@ -109,7 +143,37 @@ fn Leaf.cut(self, points: [Point], axis: Size, at: F64) -> Fork {
 }
 
 fn Branch.of(take leaf: Leaf, points: [Point]) -> Branch {
+  claim every id in (old leaf).ids { id < points.size and result.leads_to(id, points[id]) }
+
   var reach = 0.0
-  for id in leaf.ids { reach = max(reach, points[id].spacing) }
+  for done, id in leaf.ids {
+    invariant every seen in leaf.ids[..done] {
+      seen < points.size and not points[seen].spacing > reach
+    }
+
+    reach = max(reach, points[id].spacing)
+  }
+
   Branch { reach, node: Box.of(:leaf(leaf)) }
+}
+
+// Whether the way down by a point's coordinates ends at its id, within every reach that it passes.
+spec fn Node.leads_to(self, id: Int, point: Point) -> Bool {
+  match self {
+    :leaf(leaf) => any other in leaf.ids { other == id }
+    :fork(fork) => fork.leads_to(id, point)
+  }
+}
+
+spec fn Fork.leads_to(self, id: Int, point: Point) -> Bool {
+  if @axis >= point.position.size { return false }
+  if point.position[@axis] < @at { @below.leads_to(id, point) } else { @above.leads_to(id, point) }
+}
+
+spec fn Branch.leads_to(self, id: Int, point: Point) -> Bool {
+  not point.spacing > @reach and @node.leads_to(id, point)
+}
+
+pub spec fn is_clear_of(point: Point, position: [F64], spacing: F64) -> Bool {
+  point.position.size != position.size or not point.crowds(position, spacing)
 }

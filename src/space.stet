@@ -58,6 +58,8 @@ pub fn Bounds.step(self, edit position: [F64], origin: [F64], heading: [F64], di
 
 // Whether a point at this position, with this spacing, would be too close to self.
 pub fn Point.crowds(self, position: [F64], spacing: F64) -> Bool {
+  require position.size == @position.size
+
   is_within(@position, position, max(@spacing, spacing))
 }
 
@@ -66,10 +68,14 @@ pub fn Point.crowds(self, position: [F64], spacing: F64) -> Bool {
 pub fn is_within(a: [F64], b: [F64], distance: F64) -> Bool {
   require a.size == b.size
 
+  claim if result {
+    every axis in 0..a.size { (a[axis] - b[axis]).abs() <= distance }
+  }
+
   var sum = 0.0
   for axis in 0..a.size {
     gap = (a[axis] - b[axis]).abs()
-    if gap > distance { return false }
+    if not gap <= distance { return false }
 
     // Dividing first keeps the square from overflowing or vanishing, whatever the units are.
     share = gap / distance
