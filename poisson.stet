@@ -27,6 +27,23 @@ pub fn scatter<E>(
   spacing_at: fn([F64]) -> F64 fails E,
   random: fn() -> F64 fails E,
 ) -> List<Point> fails Problem | E {
+  claim if succeeds {
+    plan.placed.size <= result.size
+      and every i, position in plan.placed { identical(result[i].position, position) }
+  }
+
+  claim if succeeds {
+    every i in plan.placed.size..result.size {
+      space.is_in_box(result[i].position, plan.low, plan.high)
+    }
+  }
+
+  claim if succeeds {
+    every i in plan.placed.size..result.size {
+      every j in 0..i { are_apart(result[j], result[i]) }
+    }
+  }
+
   var growth = Growth.new(plan, spacing_at)
   growth.spread(is_inside, spacing_at, random)
   for _ in 0..plan.start_attempts {
@@ -35,4 +52,9 @@ pub fn scatter<E>(
   }
 
   growth.into_points()
+}
+
+spec fn are_apart(a: Point, b: Point) -> Bool {
+  a.position.size == b.position.size
+    and not space.is_within(a.position, b.position, max(a.spacing, b.spacing))
 }

@@ -2,9 +2,9 @@
 
 import ./blockers { Blockers }
 import ./draws
-import ./index { Index }
+import ./index { Index, is_clear_of }
 import ./plan { Plan, Problem, check_random }
-import ./space { Bounds, Point }
+import ./space { Bounds, Point, is_in_box }
 
 // A try may land where the spacing is larger than its distance from the parent. It then moves out
 // along its heading, since growth could otherwise never cross from a dense area to a sparse one.
@@ -15,15 +15,33 @@ const tries_per_heading = 8
 type Outcome = added(Size) | outside | crowded(Size, F64)
 
 pub type Growth {
-  plan: Plan,
+  pub readonly plan: Plan,
   bounds: Bounds,
-  index: Index,
+  pub readonly index: Index,
   // The ids of the points that haven't yet been grown from.
   active: List<Size>,
 }
+  claim identical(@bounds.low, @plan.low) and identical(@bounds.high, @plan.high)
+  claim every point in @index.points { point.position.size == @plan.low.size }
+
+  // The placed points come first, as they were given.
+  claim @plan.placed.size <= @index.points.size
+  claim every id, position in @plan.placed { identical(@index.points[id].position, position) }
+
+  // Each new point is in the box, and clear of all that came before it.
+  claim every id in @plan.placed.size..@index.points.size {
+    is_in_box(@index.points[id].position, @plan.low, @plan.high)
+  }
+  claim every id in @plan.placed.size..@index.points.size {
+    every earlier in 0..id {
+      is_clear_of(@index.points[earlier], @index.points[id].position, @index.points[id].spacing)
+    }
+  }
 
 // Begins with the plan's placed points.
 pub fn Growth.new<E>(plan: Plan, spacing_at: fn([F64]) -> F64 fails E) -> Growth fails Problem | E {
+  claim if succeeds { identical(result.plan, plan) }
+
   bounds = plan.check()
   var extent = copy bounds
   for position in plan.placed { extent.enclose(position) }

@@ -43,6 +43,14 @@ Problem is Shown {
 
 // Returns the plan's box, if the plan makes sense.
 internal fn Plan.check(self) -> Bounds fails Problem {
+  claim if succeeds {
+    identical(result.low, @low) and identical(result.high, @high)
+  }
+
+  claim if succeeds {
+    every position in @placed { position.size == @low.size }
+  }
+
   if @low.is_empty() or @low.size != @high.size { fail :bad_dimensions }
   bounds = Bounds { low: @low, high: @high }
   for axis in 0..bounds.dimensions() {

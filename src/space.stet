@@ -30,6 +30,8 @@ pub fn Bounds.enclose(edit self, position: [F64]) {
 pub fn Bounds.contains(self, position: [F64]) -> Bool {
   require position.size == @low.size
 
+  claim result == is_in_box(position, @low, @high)
+
   for axis, x in position {
     if not @low[axis] <= x <= @high[axis] { return false }
   }
@@ -84,4 +86,9 @@ pub fn is_within(a: [F64], b: [F64], distance: F64) -> Bool {
 
   // The margin is several times what rounding can add to the sum.
   sum <= 1.0 + F64(a.size + 4) * 4.0 * F64.epsilon()
+}
+
+pub spec fn is_in_box(position: [F64], low: [F64], high: [F64]) -> Bool {
+  position.size == low.size == high.size
+    and every axis, x in position { low[axis] <= x <= high[axis] }
 }
