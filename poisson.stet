@@ -44,6 +44,14 @@ pub fn scatter<E>(
     }
   }
 
+  claim if succeeds {
+    every i in plan.placed.size..result.size { is_inside(result[i].position) }
+  }
+
+  claim if succeeds {
+    every point in result { point.spacing == spacing_at(point.position) }
+  }
+
   var growth = Growth.new(plan, spacing_at)
   growth.spread(is_inside, spacing_at, random)
   for _ in 0..plan.start_attempts {

@@ -40,7 +40,13 @@ pub type Growth {
 
 // Begins with the plan's placed points.
 pub fn Growth.new<E>(plan: Plan, spacing_at: fn([F64]) -> F64 fails E) -> Growth fails Problem | E {
-  claim if succeeds { identical(result.plan, plan) }
+  claim if succeeds {
+    identical(result.plan, plan) and result.index.points.size == plan.placed.size
+  }
+
+  claim if succeeds {
+    every point in result.index.points { point.spacing == spacing_at(point.position) }
+  }
 
   bounds = plan.check()
   var extent = copy bounds
@@ -79,6 +85,10 @@ pub fn Growth.try_start<E>(
   spacing_at: fn([F64]) -> F64 fails E,
   random: fn() -> F64 fails E,
 ) fails Problem | E {
+  claim if succeeds and (old self).agrees_with(is_inside, spacing_at) {
+    @agrees_with(is_inside, spacing_at)
+  }
+
   var position = List.filled(@bounds.dimensions(), 0.0)
   draws.anywhere(edit position, @bounds, () => check_random(random()))
   _ = @try_add(position, is_inside, spacing_at)
@@ -91,6 +101,10 @@ pub fn Growth.spread<E>(
   spacing_at: fn([F64]) -> F64 fails E,
   random: fn() -> F64 fails E,
 ) fails Problem | E {
+  claim if succeeds and (old self).agrees_with(is_inside, spacing_at) {
+    @agrees_with(is_inside, spacing_at)
+  }
+
   while not @active.is_empty() {
     id = @active.swap_remove(draws.choice(@active.size, check_random(random())))
     @surround(copy @index.points[id], is_inside, spacing_at, random)
@@ -105,6 +119,10 @@ fn Growth.surround<E>(
   spacing_at: fn([F64]) -> F64 fails E,
   random: fn() -> F64 fails E,
 ) fails Problem | E {
+  claim if succeeds and (old self).agrees_with(is_inside, spacing_at) {
+    @agrees_with(is_inside, spacing_at)
+  }
+
   var heading = List.filled(@bounds.dimensions(), 0.0)
   var position = List.filled(@bounds.dimensions(), 0.0)
   var blockers = Blockers.new(), misses = 0
@@ -145,6 +163,10 @@ fn Growth.try_add<E>(
   is_inside: fn([F64]) -> Bool fails E,
   spacing_at: fn([F64]) -> F64 fails E,
 ) -> Outcome fails Problem | E {
+  claim if succeeds and (old self).agrees_with(is_inside, spacing_at) {
+    @agrees_with(is_inside, spacing_at)
+  }
+
   if not @bounds.contains(position) or not is_inside(position) { return :outside }
   spacing = @plan.check_spacing(position, spacing_at(position))
   if @index.find_crowding(position, spacing) is some(other) { return :crowded(other, spacing) }
@@ -152,4 +174,16 @@ fn Growth.try_add<E>(
   @active.push(id)
   @index.add(Point { position, spacing })
   :added(id)
+}
+
+// Whether each point has the caller's spacing, and each new one is in the caller's region.
+pub spec fn Growth.agrees_with<E>(
+  self,
+  is_inside: fn([F64]) -> Bool fails E,
+  spacing_at: fn([F64]) -> F64 fails E,
+) -> Bool {
+  every id, point in @index.points {
+    point.spacing == spacing_at(point.position)
+      and (id < @plan.placed.size or is_inside(point.position))
+  }
 }
