@@ -26,7 +26,7 @@ pub fn scatter<E>(
   is_inside: fn([F64]) -> Bool fails E,
   spacing_at: fn([F64]) -> F64 fails E,
   random: fn() -> F64 fails E,
-) -> List<Point> fails Problem | E {
+) -> List<Point> fails Problem | E uses nothing {
   claim if succeeds {
     plan.placed.size <= result.size
       and every i, position in plan.placed { identical(result[i].position, position) }
@@ -63,6 +63,5 @@ pub fn scatter<E>(
 }
 
 spec fn are_apart(a: Point, b: Point) -> Bool {
-  a.position.size == b.position.size
-    and not space.is_within(a.position, b.position, max(a.spacing, b.spacing))
+  space.is_farther(a.position, b.position, max(a.spacing, b.spacing))
 }

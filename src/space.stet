@@ -70,12 +70,15 @@ pub fn Point.crowds(self, position: [F64], spacing: F64) -> Bool {
 pub fn is_within(a: [F64], b: [F64], distance: F64) -> Bool {
   require a.size == b.size
 
+  claim result or is_farther(a, b, distance)
   claim if result {
     every axis in 0..a.size { (a[axis] - b[axis]).abs() <= distance }
   }
 
   var sum = 0.0
   for axis in 0..a.size {
+    invariant identical(sum, squared_distance(a, b, distance, axis))
+
     gap = (a[axis] - b[axis]).abs()
     if not gap <= distance { return false }
 
@@ -91,4 +94,18 @@ pub fn is_within(a: [F64], b: [F64], distance: F64) -> Bool {
 pub spec fn is_in_box(position: [F64], low: [F64], high: [F64]) -> Bool {
   position.size == low.size == high.size
     and every axis, x in position { low[axis] <= x <= high[axis] }
+}
+
+// Whether two positions are more than `distance` apart, on one axis alone or by Pythagoras's rule.
+pub spec fn is_farther(a: [F64], b: [F64], distance: F64) -> Bool {
+  if a.size != b.size { return false }
+  if not (every axis in 0..a.size { (a[axis] - b[axis]).abs() <= distance }) { return true }
+  not squared_distance(a, b, distance, a.size) <= 1.0
+}
+
+// The square of the distance over the first few axes, measured in `unit`s.
+spec fn squared_distance(a: [F64], b: [F64], unit: F64, axes: Int) -> F64 {
+  if axes <= 0 or axes > a.size or axes > b.size { return 0.0 }
+  side = (a[axes - 1] - b[axes - 1]).abs() / unit
+  squared_distance(a, b, unit, axes - 1) + side * side
 }
