@@ -87,6 +87,38 @@ test "growth from one start fills a square, and leaves no large gap" {
   }
 }
 
+test "neighbours lie in every direction alike" {
+  points = fill(cube(2, 40.0))
+  var sectors = [0.0; 6]
+  for i, point in points {
+    for other in points[..i] {
+      (x, y) = (point.position[0] - other.position[0], point.position[1] - other.position[1])
+      if x * x + y * y < 2.25 {
+        sectors[(y.atan2(x) / math.pi * 6.0).round().to_int_clamped().floor_mod(6)] += 1.0
+      }
+    }
+  }
+
+  mean = math.sum(sectors) / 6.0
+  expect mean > 300.0 and sectors.all(count => (count / mean - 1.0).abs() < 0.15)
+}
+
+test "the region is only asked about the box, and the spacing about the region" {
+  var rng = random.new(1)
+  _ = scatter(
+    cube(2, 8.0),
+    at => {
+      expect at.all(x => 0.0 <= x <= 8.0)
+      is_off_the_stripes(at)
+    },
+    at => {
+      expect is_off_the_stripes(at)
+      1.0
+    },
+    () => rng.float(),
+  )
+}
+
 test "growth crosses from a dense area to a sparse one, at a step or up a steep slope" {
   var rng = random.new(each(1..=3))
   slope = each(0.8, 1000.0)
