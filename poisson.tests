@@ -262,3 +262,29 @@ test "the caller's own failure stops the scatter" {
     () => { numbers.pop() else fail OutOfNumbers {} },
   ) fails OutOfNumbers {}
 }
+
+const extremes = [0.0, 5e-324, 1e-310, 1e-160, 1.0, 3.0, 1e16, 1e160, 8e307, F64.max_value()]
+
+test "the rules hold at the ends of the floats' range" {
+  side = extremes[each(0..extremes.size)]
+  spacing = extremes[each(1..extremes.size)]
+  placed: List<List<F64>> = [[-0.0, side], [F64.min_value(), F64.max_value()]]
+  plan = Plan { ..cube(2, side, spacing, spacing), placed, start_attempts: 5 }
+  var rng = random.new(1), drawn = 0
+  points = scatter(
+    plan,
+    _ => true,
+    _ => spacing,
+    () => {
+      drawn += 1
+      if drawn > 5000 { fail OutOfNumbers {} }
+      rng.float()
+    },
+  ) catch OutOfNumbers {} {
+    // Only a box that holds a great many points may run out.
+    expect side / spacing > 100.0
+    return
+  }
+
+  expect_rules(plan, points, _ => true, _ => spacing)
+}
