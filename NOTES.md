@@ -3,6 +3,8 @@
 ## Open questions about the spec
 - What if the spacing function leaves its stated limits? The call fails, and names the position. Clamping would silently give a spacing that the caller didn't ask for.
 - What if no starting point is found? The result has no new points, and that isn't a failure, since a region may really be empty.
+- Should a scatter grow only from the pre-placed points, if there are any? Random starts are tried afterward too, since a building's own point may be too deep inside it to reach the region. So a disconnected part is often filled without a point of its own. `start_attempts: 0` turns that off.
+- What's the spacing of a pre-placed point? Whatever the spacing function gives there, even outside the region or the box, and it has to be within the limits.
 
 ## Rules that must always hold
 1. No new point lies outside my box or my region.
@@ -11,3 +13,10 @@
 4. The same inputs and random numbers give me the same scatter.
 5. The scatter spreads through the space that it can reach, without favouring a direction.
 6. Twice the points take about twice the time.
+
+## Other rules
+- A position that's exactly a spacing from another point, or within rounding of that, is turned down.
+- A plan needs at least one dimension, a finite width on each axis, finite limits with 0 < min <= max, and finite pre-placed points.
+- Growth crosses from a dense area to a sparse one, even where the spacing jumps.
+- On an axis where the box is less than four spacings wide, growth leans toward the wider axes.
+- Of pre-placed points within a quarter of a spacing of each other, only one with the largest spacing is grown from. They all keep new points away.
