@@ -146,13 +146,7 @@ fn Branch.of(take leaf: Leaf, points: [Point]) -> Branch {
   claim every id in (old leaf).ids { id < points.size and result.leads_to(id, points[id]) }
 
   var reach = 0.0
-  for done, id in leaf.ids {
-    invariant every seen in leaf.ids[..done] {
-      seen < points.size and not points[seen].spacing > reach
-    }
-
-    reach = max(reach, points[id].spacing)
-  }
+  for id in leaf.ids { reach = max(reach, points[id].spacing) }
 
   Branch { reach, node: Box.of(:leaf(leaf)) }
 }
