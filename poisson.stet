@@ -55,8 +55,16 @@ pub fn scatter<E>(
   var growth = Growth.new(plan, spacing_at)
   growth.spread(is_inside, spacing_at, random)
   for _ in 0..plan.start_attempts {
+    // Stating this spares the prover a long search.
+    invariant growth.agrees_with(is_inside, spacing_at)
+
     growth.try_start(is_inside, spacing_at, random)
     growth.spread(is_inside, spacing_at, random)
+  }
+
+  // This carries the region over to the result, which also shortens the search.
+  prove every i in plan.placed.size..growth.index.points.size {
+    is_inside(growth.index.points[i].position)
   }
 
   growth.into_points()
