@@ -1,45 +1,6 @@
 import math
 import random
-
-fn cube(dimensions: Size, side: F64, min_spacing: F64 = 1.0, max_spacing: F64 = 1.0) -> Plan {
-  low = List.filled(dimensions, 0.0)
-  Plan { low, high: List.filled(dimensions, side), min_spacing, max_spacing }
-}
-
-// Fills the whole box, at the plan's least spacing.
-fn fill(plan: Plan, seed: Int = 1) -> List<Point> {
-  var rng = random.new(seed)
-  scatter(plan, _ => true, _ => plan.min_spacing, () => rng.float())
-}
-
-// The checks from here on use none of the package's own geometry.
-fn distance(a: [F64], b: [F64]) -> F64 {
-  var length = 0.0
-  for axis, x in a { length = length.hypot(x - b[axis]) }
-  length
-}
-
-fn expect_rules(
-  plan: Plan,
-  points: [Point],
-  is_inside: fn([F64]) -> Bool,
-  spacing_at: fn([F64]) -> F64,
-) {
-  expect points[..plan.placed.size].map(point => point.position) == plan.placed
-  for i, point in points {
-    expect point.spacing == spacing_at(point.position)
-    if i < plan.placed.size { continue }
-    expect point.position.size == plan.low.size and is_inside(point.position)
-    for axis, x in point.position { expect plan.low[axis] <= x <= plan.high[axis] }
-    for other in points[..i] {
-      expect distance(point.position, other.position) >= max(point.spacing, other.spacing)
-    }
-  }
-}
-
-fn has_point_near(points: [Point], position: [F64], limit: F64) -> Bool {
-  points.any(point => distance(point.position, position) < limit)
-}
+import ./tests/helpers { cube, distance, expect_rules, fill, has_point_near }
 
 fn is_off_the_stripes(at: [F64]) -> Bool { math.sum(at).floor_mod(3.0) < 2.0 }
 
