@@ -54,3 +54,9 @@ test "rounding never lets a close pair through, and only holds back a near tie" 
 
   expect not is_within(a, b, length * (1.0 - 1e-12))
 }
+
+test "a heading shrinks on just the axes that are less than four spacings wide" {
+  var heading = [1.0, 1.0, 1.0, 1.0]
+  Bounds { low: [0.0, 0.0, 0.0, 0.0], high: [99.0, 8.0, 6.0, 0.0] }.flatten(edit heading, 2.0)
+  expect heading == [1.0, 1.0, 0.75, 0.0]
+}
