@@ -53,3 +53,71 @@ test "a heap of points isn't cut for ever" {
   expect index.root.depth() <= 16
   expect index.find_crowding([x, x + 0.5], 0.1) is not none
 }
+
+// Returns the largest spacing in the node, and expects each branch's reach to be just its own.
+fn Node.expect_tight_reaches(self, points: [Point]) -> F64 {
+  match self {
+    :leaf(leaf) => leaf.ids.map(id => points[id].spacing).max() else 0.0
+    :fork(fork) => {
+      expect fork.below.reach == fork.below.node.expect_tight_reaches(points)
+      expect fork.above.reach == fork.above.node.expect_tight_reaches(points)
+      max(fork.below.reach, fork.above.reach)
+    }
+  }
+}
+
+test "a branch's reach is no more than its largest spacing" (seed: u32) {
+  var rng = random.new(seed)
+  dimensions = rng.between(1, 4)
+  var index = Index.new(cube(dimensions, 64.0))
+  for _ in 0..200 { index.add(random_point(edit rng, dimensions)) }
+  expect index.root is :fork(_) and index.root.expect_tight_reaches(index.points) > 0.0
+}
+
+// Has a point with a spacing of 1 in the middle of each unit cube.
+fn lattice(dimensions: Size, side: Size) -> Index {
+  var index = Index.new(cube(dimensions, F64(side)))
+  for n in 0..side.pow(dimensions) {
+    position = List.filled_by(dimensions, axis => F64(n / side.pow(axis) % side) + 0.5)
+    index.add(Point { position, spacing: 1.0 })
+  }
+
+  index
+}
+
+test "a search looks only in the leaves that are within its spacing" {
+  // The leaves are squares of 4 by 4.
+  index = lattice(2, 64)
+  expect count_looks(index, [34.0, 34.0], 1.0) == 16
+  expect count_looks(index, [33.1, 34.9], 1.0) == 16
+  expect count_looks(index, [32.9, 34.0], 1.0) == 32
+  expect count_looks(index, [32.0, 32.0], 1.0) == 64
+  expect count_looks(index, [34.0, 34.0], 2.1) == 144
+}
+
+test "a search looks at no more than the leaves around a corner, in any dimension" {
+  (dimensions, side) = each((1, 1024), (2, 64), (3, 16), (4, 8))
+  corner = List.filled(dimensions, F64(side) / 2.0)
+  expect count_looks(lattice(dimensions, side), corner, 1.0) == leaf_capacity << dimensions
+}
+
+test "a row of points is cut up, whichever axis it follows" {
+  axis = each(0..12)
+  var bounds = cube(12, 1.0), position = List.filled(12, 0.5)
+  bounds.high[axis] = 1024.0
+  var index = Index.new(bounds)
+  for x in 0..1024 {
+    position[axis] = F64(x) + 0.5
+    index.add(Point { position, spacing: 1.0 })
+  }
+
+  position[axis] = 512.0
+  expect count_looks(index, position, 1.0) == 2 * leaf_capacity
+}
+
+test "one large spacing adds at most a leaf for each level to a search" {
+  var index = lattice(2, 64)
+  index.add(Point { position: [30.0, 30.0], spacing: 100.0 })
+  position = each([34.0, 34.0], [2.0, 62.0], [26.0, 30.0])
+  expect index.root.depth() == 8 and count_looks(index, position, 1.0) <= 9 * leaf_capacity + 1
+}
