@@ -120,4 +120,7 @@ test "one large spacing adds at most a leaf for each level to a search" {
   index.add(Point { position: [30.0, 30.0], spacing: 100.0 })
   position = each([34.0, 34.0], [2.0, 62.0], [26.0, 30.0])
   expect index.root.depth() == 8 and count_looks(index, position, 1.0) <= 9 * leaf_capacity + 1
+
+  // From inside its own leaf, it adds none.
+  expect count_looks(index, [30.0, 30.0], 1.0) == leaf_capacity + 1
 }

@@ -1,0 +1,43 @@
+// Times scatters beyond the plane, and with a wide range of spacings. Checks that a point takes
+// about as long in each box as in one that's a hundredth as long.
+
+import poisson { Plan }
+import random
+
+// Returns how many points the box holds, and the seconds that each took.
+fn fill(high: [F64], max_spacing: F64) -> (Size, F64) {
+  var rng = random.new(1)
+  plan = Plan { low: List.filled(high.size, 0.0), high, min_spacing: 1.0, max_spacing }
+  start = Clock.monotonic()
+  points = poisson.scatter(
+    plan,
+    _ => true,
+    at => (at[0] / 40.0).clamp(1.0, max_spacing),
+    () => rng.float(),
+  )
+
+  (points.size, (Clock.monotonic() - start).float_seconds() / F64(points.size))
+}
+
+// The box grows along its last axis, so that its faces are the same share of it.
+fn is_linear(name: Str, high: [F64], max_spacing: F64 = 1.0) -> Bool {
+  var longer = copy high
+  longer[high.size - 1] *= 100.0
+  (small_count, small_seconds) = fill(high, max_spacing)
+  (count, seconds) = fill(longer, max_spacing)
+  slowdown = seconds / small_seconds
+  Console.print("{name}: {count} points, each {slowdown.to_fixed(1)} times as slow")
+
+  // Quadratic time would be 100 times as slow. The limit leaves room for a busy machine.
+  count > 70 * small_count and slowdown < 6.0
+}
+
+fn main() -> u8 {
+  results = [
+    is_linear("3 dimensions", [8.0, 8.0, 50.0]),
+    is_linear("5 dimensions", [2.0, 2.0, 2.0, 2.0, 60.0]),
+    is_linear("spacings from 1 to 100", [4000.0, 50.0], 100.0),
+  ]
+
+  if results.has(false) { 1 } else { 0 }
+}
