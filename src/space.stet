@@ -50,13 +50,30 @@ pub fn Bounds.flatten(self, edit heading: [F64], spacing: F64) {
 
 // Puts `position` at a distance from `origin`. It goes the opposite way on any axis where it would
 // leave the box, because in many dimensions nearly every point is close to some faces.
+//
+// In a long, thin box it wraps around on an axis where neither way fits, which makes the step a
+// little shorter. With many such axes, too few steps would otherwise be left to carry growth along.
 pub fn Bounds.step(self, edit position: [F64], origin: [F64], heading: [F64], distance: F64) {
+  var is_inside = true
   for axis, edit x in position {
     offset = heading[axis] * distance
     x = origin[axis] + offset
-    if not @low[axis] <= x <= @high[axis] { x = origin[axis] - offset }
+    if not @spans(axis, x) {
+      x = origin[axis] - offset
+      is_inside = is_inside and @spans(axis, x)
+    }
+  }
+
+  if is_inside or @width(@widest_axis()) < 2.0 * distance { return }
+  for axis, edit x in position {
+    // Wrapping would bring an origin that's outside the box in from any distance.
+    if @spans(axis, origin[axis]) and not @spans(axis, x) {
+      x = @low[axis] + (x - @low[axis]).floor_mod(@width(axis))
+    }
   }
 }
+
+fn Bounds.spans(self, axis: Size, x: F64) -> Bool { @low[axis] <= x <= @high[axis] }
 
 // Whether a point at this position, with this spacing, would be too close to self.
 pub fn Point.crowds(self, position: [F64], spacing: F64) -> Bool {

@@ -14,6 +14,14 @@ test "a step turns back on just the axes where it would leave the box" {
   expect position == [4.0, 4.0]
 }
 
+test "a step that fits neither way wraps around, only in a long box and from inside it" {
+  (length, y, expected) = each((10.0, 1.5, 2.5), (9.0, 1.5, -1.5), (10.0, 7.0, 4.0))
+  var position = [0.0, 0.0]
+  bounds = Bounds { low: [0.0, 1.0], high: [length, 3.0] }
+  bounds.step(edit position, [1.0, y], [0.8, 0.6], 5.0)
+  expect position == [5.0, expected]
+}
+
 test "distance is Euclidean, in tiny and huge units too" {
   unit = each(1.0, 1e-300, 1e300, 1e-315)
   a = [unit, unit]
