@@ -5,13 +5,14 @@
 - What if no starting point is found? The result has no new points, and that isn't a failure, since a region may really be empty.
 - Should a scatter grow only from the pre-placed points, if there are any? Random starts are tried afterward too, since a building's own point may be too deep inside it to reach the region. So a disconnected part is often filled without a point of its own. `start_attempts: 0` turns that off.
 - What's the spacing of a pre-placed point? Whatever the spacing function gives there, even outside the region or the box, and it has to be within the limits.
+- Is it enough that growth can stop partway along a connected region that's less than three spacings wide? The spec says that gaps can remain, and leaves the retry limits open, so the default stays at 30 attempts. 150 fill a strip one spacing wide in a plane, but every point then costs more tries.
 
 ## Rules that must always hold
 1. No new point lies outside my box or my region.
 2. No new point is closer to any other point, new or pre-placed, than the larger of their two spacings.
 3. My pre-placed points come back as I gave them, even if they crowd each other.
 4. The same inputs and random numbers give me the same scatter.
-5. The scatter spreads through the space that it can reach, without favouring a direction.
+5. The scatter spreads, without favouring a direction, through a box of any shape, and through every part of my region that a passage three spacings wide joins to a starting point. That's at the default `attempts`, in up to 6 dimensions, and by the largest spacing nearby. It's very likely, and never certain. In a narrower passage growth can stop partway, and README.md says how often.
 6. Twice the points take about twice the time.
 
 ## Other rules

@@ -46,8 +46,22 @@ demo/main.stet plants a forest around a village. `stet build demo/main.stet -o t
 - `random` returns numbers that are at least 0 and less than 1.
 - The call fails with a `Problem` if the plan makes no sense, or a spacing or a random number is out of range. Clamp a computed spacing, since rounding can take it just past a limit.
 - Any of your three functions can fail, which stops the scatter with that failure. Use that to set a budget, since there's no limit on the number of points.
-- Gaps can remain. If a part of the region is cut off and small beside the box, random starts may miss it, so put a point there in `placed`. If they miss the whole region, there are no new points.
+- Gaps can remain, and growth can stop in a narrow passage (see below). If a part of the region is cut off and small beside the box, random starts may miss it, so put a point there in `placed`. If they miss the whole region, there are no new points.
 - Distance is Euclidean, so scale a parameter space's axes to comparable units first.
+
+## Narrow regions
+Growth follows a passage that's at least **three spacings wide**, counting the largest spacing nearby. In a narrower one most tries land outside, so growth can stop partway, although the region is connected. The same goes for growth from the tip of a sharp corner. The rest is then filled only if a random start lands in it. A thin *box* has no such limit, since steps are kept inside it.
+
+This is how many spacings growth went for each time that it stopped, along a straight, round passage with the default 30 attempts. bench/narrow.stet measures it.
+
+| Width, in spacings | 2 dimensions | 3 | 4 | 6 |
+|-|-|-|-|-|
+| 1 | 70 | 2 | under 1 | under 1 |
+| 1.5 | 1,400 | 36 | 4 | under 1 |
+| 2 | 65,000 | 3,900 | 600 | 21 |
+| 3 | no stop in 3,000,000 | none in 1,000,000 | none in 200,000 | none in 30,000 |
+
+More dimensions may need more width. For a narrower region, raise `attempts`: with 150, a strip one spacing wide in a plane had no stop in 3,000,000. You can also raise `start_attempts`, or place points along it.
 
 ## Speed
 Time is roughly linear in the points, and memory doesn't depend on the size of the box. On one core, bench/main.stet took about 6 µs a point in a plane (for 9,000 points or 900,000), 12 µs in 3 dimensions and 40 µs in 6.

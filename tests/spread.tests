@@ -1,7 +1,12 @@
 // Rule 5: growth from one point spreads through the space that it can reach.
 
-import ./helpers { cube, expect_rules, fill }
-import /poisson { Plan, Point }
+import math
+import random
+import ./helpers { cube, distance, fill, has_point_near }
+import /poisson { Plan, scatter }
+
+// README.md promises that growth follows a passage that's this many spacings wide.
+const least_width = 3.0
 
 // The longest stretch with no point in it, from 0 to `length`, given how far along each point is.
 fn longest_gap(places: [F64], length: F64) -> F64 {
@@ -18,4 +23,96 @@ test "growth runs the length of a box that's thin on many axes" {
   plan.high[0] = length
   points = fill(Plan { ..plan, placed: [plan.low], start_attempts: 0 }, each(1..=3))
   expect longest_gap(points.map(point => point.position[0]), length) < 3.0
+}
+
+// A straight, round passage from the origin, in a box that's wide all around it.
+data Passage { heading: List<F64>, length: F64, width: F64 }
+
+fn Passage.contains(self, at: [F64]) -> Bool {
+  along = math.dot(at, @heading)
+  0.0 <= along <= @length and math.dot(at, at) - along * along <= @width * @width / 4.0
+}
+
+// Grows from one placed point that's `start` along the passage, and returns how far along each is.
+fn Passage.grow(self, start: F64, attempts: Size, edit rng: random.Rng) -> List<F64> {
+  plan = Plan {
+    ..cube(@heading.size, @length + 10.0),
+    low: List.filled(@heading.size, -@length - 10.0),
+    placed: [@heading.map(x => x * start)],
+    attempts,
+    start_attempts: 0,
+  }
+
+  points = scatter(plan, at => @contains(at), _ => 1.0, () => rng.float())
+  points.map(point => math.dot(point.position, @heading))
+}
+
+fn diagonal(length: F64, width: F64) -> Passage {
+  Passage { heading: [(0.5).sqrt(), (0.5).sqrt()], length, width }
+}
+
+test "growth runs the length of a passage three spacings wide, at any angle" {
+  (dimensions, length) = each((2, 3000.0), (3, 600.0), (4, 150.0), (5, 60.0), (6, 25.0))
+  var rng = random.new(each(1..=4))
+  toward = List.filled_by(dimensions, _ => rng.normal())
+  heading = toward.map(x => x / math.dot(toward, toward).sqrt())
+  places = Passage { heading, length, width: least_width }.grow(0.0, 30, edit rng)
+  expect longest_gap(places, length) < 2.0
+}
+
+test "a diagonal strip fills from its middle if it's three wide, or one wide with 150 attempts" {
+  (width, attempts) = each((least_width, 30), (1.0, 150))
+  var rng = random.new(each(1..=5))
+  expect longest_gap(diagonal(1414.0, width).grow(707.0, attempts, edit rng), 1414.0) < 2.0
+}
+
+test "in a narrower strip, growth stops about as often as README.md says" {
+  (width, spacings_per_stop, runs) = each((1.0, 70.0, 300), (1.5, 1400.0, 60))
+  var rng = random.new(1), total = 0.0
+  for _ in 0..runs {
+    total += diagonal(1e5, width).grow(0.0, 30, edit rng).max() else 0.0
+  }
+
+  expect 0.7 < total / F64(runs) / spacings_per_stop < 1.4
+}
+
+// A hall along the west side, with passages that run east from it and then turn north and back.
+fn is_in_maze(x: F64, y: F64) -> Bool {
+  row = y.floor_mod(20.0)
+  x < 10.0
+    or row < least_width
+    or (x > 40.0 - least_width and row < 10.0)
+    or (x > 20.0 and 10.0 <= row < 10.0 + least_width)
+}
+
+test "growth turns into passages three spacings wide, and around their corners" {
+  var rng = random.new(each(1..=3))
+  plan = Plan { ..cube(2, 40.0), high: [40.0, 400.0], placed: [[0.0, 0.0]], start_attempts: 0 }
+  points = scatter(plan, at => is_in_maze(at[0], at[1]), _ => 1.0, () => rng.float())
+  for passage in 0..20 {
+    expect has_point_near(points, [21.5, F64(passage) * 20.0 + 11.5], 1.5)
+  }
+}
+
+test "growth goes round a ring that's three of its largest spacings wide" {
+  // The spacing jumps between 1 and 5 every 60 units, and a wall makes growth go all the way round.
+  var rng = random.new(each(1..=3))
+  plan = Plan {
+    ..cube(2, 220.0, 1.0, 5.0),
+    low: [-220.0, -220.0],
+    placed: [[-200.0, 15.0]],
+    start_attempts: 0,
+  }
+
+  points = scatter(
+    plan,
+    at => {
+      is_wall = at[0] < 0.0 and at[1].abs() < 12.0
+      not is_wall and (distance(at, [0.0, 0.0]) - 200.0).abs() <= 5.0 * least_width / 2.0
+    },
+    at => if (200.0 * at[1].atan2(at[0])).floor_mod(120.0) < 60.0 { 1.0 } else { 5.0 },
+    () => rng.float(),
+  )
+
+  expect has_point_near(points, [-200.0, -15.0], 7.5)
 }
