@@ -52,6 +52,14 @@ pub fn scatter<E>(
     every point in result { point.spacing == spacing_at(point.position) }
   }
 
+  // Bad input is refused, and nothing else is.
+  claim if succeeds { plan.makes_sense() }
+  claim if succeeds {
+    every point in result { plan.min_spacing <= point.spacing <= plan.max_spacing }
+  }
+
+  claim if fails Problem(problem) { plan.has_cause_for(problem, spacing_at) }
+
   var growth = Growth.new(plan, spacing_at)
   growth.spread(is_inside, spacing_at, random)
   for _ in 0..plan.start_attempts {

@@ -212,6 +212,22 @@ test "a bad plan, spacing or random number fails the call" {
   ) fails Problem.bad_random_number(_)
 }
 
+test "a spacing that goes wrong partway fails the call, and says where" {
+  bad = each(0.99, 1.01, F64.nan())
+  var rng = random.new(1)
+  _ = scatter(
+    Plan { ..cube(1, 30.0), placed: [[0.0]], start_attempts: 0 },
+    _ => true,
+    at => if at[0] < 20.0 { 1.0 } else { bad },
+    () => rng.float(),
+  ) catch Problem.spacing_outside_limits(at, spacing) {
+    expect 20.0 <= at[0] < 22.0 and spacing.bits() == bad.bits()
+    return
+  }
+
+  panic("the spacing was accepted")
+}
+
 data OutOfNumbers {}
 
 test "the caller's own failure stops the scatter" {
@@ -222,6 +238,25 @@ test "the caller's own failure stops the scatter" {
     _ => 1.0,
     () => { numbers.pop() else fail OutOfNumbers {} },
   ) fails OutOfNumbers {}
+}
+
+data Stop {}
+
+test "a failure of the region or the spacing function stops the scatter too" {
+  plan = Plan { ..cube(2, 8.0), placed: each([], [[1.0, 1.0]], [[7.0, 7.0]]) }
+  var rng = random.new(1)
+  expect scatter(
+    plan,
+    at => if at[0] < 6.0 { true } else { fail Stop {} },
+    _ => 1.0,
+    () => rng.float(),
+  ) fails Stop {}
+  expect scatter(
+    plan,
+    _ => true,
+    at => if at[0] < 6.0 { 1.0 } else { fail Stop {} },
+    () => rng.float(),
+  ) fails Stop {}
 }
 
 const extremes = [0.0, 5e-324, 1e-310, 1e-160, 1.0, 3.0, 1e16, 1e160, 8e307, F64.max_value()]

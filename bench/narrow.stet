@@ -10,7 +10,13 @@ const length = 500.0
 // How far along the box's main diagonal a position is.
 fn along(at: [F64]) -> F64 { math.sum(at) / F64(at.size).sqrt() }
 
-// Grows from one end of a round passage on the diagonal, and returns how far it got.
+// The passage is round, and follows the diagonal.
+fn is_in_passage(at: [F64], width: F64) -> Bool {
+  gone = along(at)
+  gone >= 0.0 and math.dot(at, at) - gone * gone <= width * width / 4.0
+}
+
+// Grows from one end of the passage, and returns how far it got.
 fn run(dimensions: Size, width: F64, attempts: Size, seed: Int) -> F64 {
   var rng = random.new(seed)
   plan = Plan {
@@ -23,12 +29,7 @@ fn run(dimensions: Size, width: F64, attempts: Size, seed: Int) -> F64 {
     start_attempts: 0,
   }
 
-  points = poisson.scatter(
-    plan,
-    at => along(at) >= 0.0 and math.dot(at, at) - along(at).powi(2) <= (width / 2.0).powi(2),
-    _ => 1.0,
-    () => rng.float(),
-  )
+  points = poisson.scatter(plan, at => is_in_passage(at, width), _ => 1.0, () => rng.float())
 
   min(points.map(point => along(point.position)).max() else 0.0, length)
 }

@@ -21,6 +21,8 @@ pub type Growth {
   // The ids of the points that haven't yet been grown from.
   active: List<Size>,
 }
+  claim @plan.makes_sense()
+  claim every point in @index.points { @plan.min_spacing <= point.spacing <= @plan.max_spacing }
   claim identical(@bounds.low, @plan.low) and identical(@bounds.high, @plan.high)
   claim every point in @index.points { point.position.size == @plan.low.size }
 
@@ -47,6 +49,8 @@ pub fn Growth.new<E>(plan: Plan, spacing_at: fn([F64]) -> F64 fails E) -> Growth
   claim if succeeds {
     every point in result.index.points { point.spacing == spacing_at(point.position) }
   }
+
+  claim if fails Problem(problem) { plan.has_cause_for(problem, spacing_at) }
 
   bounds = plan.check()
   var extent = copy bounds
@@ -89,6 +93,8 @@ pub fn Growth.try_start<E>(
     @agrees_with(is_inside, spacing_at)
   }
 
+  claim if fails Problem(problem) { (old @plan).has_cause_for(problem, spacing_at) }
+
   var position = List.filled(@bounds.dimensions(), 0.0)
   draws.anywhere(edit position, @bounds, () => check_random(random()))
   _ = @try_add(position, is_inside, spacing_at)
@@ -104,6 +110,8 @@ pub fn Growth.spread<E>(
   claim if succeeds and (old self).agrees_with(is_inside, spacing_at) {
     @agrees_with(is_inside, spacing_at)
   }
+
+  claim if fails Problem(problem) { (old @plan).has_cause_for(problem, spacing_at) }
 
   while not @active.is_empty() {
     id = @active.swap_remove(draws.choice(@active.size, check_random(random())))
@@ -122,6 +130,8 @@ fn Growth.surround<E>(
   claim if succeeds and (old self).agrees_with(is_inside, spacing_at) {
     @agrees_with(is_inside, spacing_at)
   }
+
+  claim if fails Problem(problem) { (old @plan).has_cause_for(problem, spacing_at) }
 
   var heading = List.filled(@bounds.dimensions(), 0.0)
   var position = List.filled(@bounds.dimensions(), 0.0)
@@ -166,6 +176,8 @@ fn Growth.try_add<E>(
   claim if succeeds and (old self).agrees_with(is_inside, spacing_at) {
     @agrees_with(is_inside, spacing_at)
   }
+
+  claim if fails Problem(problem) { (old @plan).has_cause_for(problem, spacing_at) }
 
   if not @bounds.contains(position) or not is_inside(position) { return :outside }
   spacing = @plan.check_spacing(position, spacing_at(position))

@@ -43,6 +43,8 @@ Problem is Shown {
 
 // Returns the plan's box, if the plan makes sense.
 internal fn Plan.check(self) -> Bounds fails Problem {
+  claim succeeds == @makes_sense()
+  claim never fails :spacing_outside_limits(_, _) | :bad_random_number(_)
   claim if succeeds {
     identical(result.low, @low) and identical(result.high, @high)
   }
@@ -76,4 +78,30 @@ internal fn Plan.check_spacing(self, position: [F64], spacing: F64) -> F64 fails
 pub fn check_random(number: F64) -> F64 fails Problem {
   if not 0.0 <= number < 1.0 { fail :bad_random_number(number) }
   number
+}
+
+// What NOTES.md asks of a plan.
+pub spec fn Plan.makes_sense(self) -> Bool {
+  @low.size == @high.size >= 1
+    and (every axis in 0..@low.size { 0.0 <= @high[axis] - @low[axis] < F64.infinity() })
+    and 0.0 < @min_spacing <= @max_spacing < F64.infinity()
+    and every position in @placed {
+      position.size == @low.size and every x in position { x.is_finite() }
+    }
+}
+
+// Whether the caller really got something wrong.
+pub spec fn Plan.has_cause_for<E>(
+  self,
+  problem: Problem,
+  spacing_at: fn([F64]) -> F64 fails E,
+) -> Bool {
+  match problem {
+    :bad_dimensions | :bad_axis(_) | :bad_spacing_limits | :bad_placed_point(_) =>
+      not @makes_sense()
+    :spacing_outside_limits(at, spacing) => spacing_at(at) returns given
+      and identical(given, spacing)
+      and not @min_spacing <= spacing <= @max_spacing
+    :bad_random_number(number) => not 0.0 <= number < 1.0
+  }
 }
