@@ -60,6 +60,8 @@ pub fn scatter<E>(
 
   claim if fails Problem(problem) { plan.has_cause_for(problem, spacing_at) }
 
+  claim if succeeds { Growth.try_start.calls.size == plan.start_attempts }
+
   var growth = Growth.new(plan, spacing_at)
   growth.spread(is_inside, spacing_at, random)
   for _ in 0..plan.start_attempts {

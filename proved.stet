@@ -2,6 +2,7 @@
 // passes any that a program could store. The package's users can't import it.
 
 import ./poisson { Plan, Point, scatter }
+import ./src/space { is_in_box }
 
 pub data Caller {
   is_inside: fn([F64]) -> Bool,
@@ -10,10 +11,22 @@ pub data Caller {
 }
 
 pub fn scatter_for(caller: Caller, plan: Plan, edit state: List<Int>) -> List<Point> {
+  // The region is only asked about the box, and the spacing about the region and the placed points.
+  claim before ask_region(_, at) { is_in_box(at, plan.low, plan.high) }
+  claim before ask_spacing(_, at) {
+    (any position in plan.placed { identical(position, at) })
+      or (is_in_box(at, plan.low, plan.high) and caller.is_inside(at))
+  }
+
   scatter(
     plan,
-    at => caller.is_inside(at),
-    at => caller.spacing_at(at),
+    at => ask_region(caller, at),
+    at => ask_spacing(caller, at),
     () => caller.draw(edit state),
   )
 }
+
+// A claim can only name the calls of a function that has a name.
+fn ask_region(caller: Caller, at: [F64]) -> Bool { caller.is_inside(at) }
+
+fn ask_spacing(caller: Caller, at: [F64]) -> F64 { caller.spacing_at(at) }

@@ -56,7 +56,13 @@ pub fn Growth.new<E>(plan: Plan, spacing_at: fn([F64]) -> F64 fails E) -> Growth
   var extent = copy bounds
   for position in plan.placed { extent.enclose(position) }
   var index = Index.new(extent)
-  for position in plan.placed {
+  for done, position in plan.placed {
+    invariant index.points.size == done
+    invariant every id, point in index.points {
+      identical(point.position, plan.placed[id])
+        and plan.min_spacing <= point.spacing <= plan.max_spacing
+    }
+
     index.add(Point { position, spacing: plan.check_spacing(position, spacing_at(position)) })
   }
 
@@ -133,10 +139,19 @@ fn Growth.surround<E>(
 
   claim if fails Problem(problem) { (old @plan).has_cause_for(problem, spacing_at) }
 
+  // The parent gets all of its attempts, and all of them again after each point that it adds.
+  claim if succeeds { draws.direction.calls.size >= @plan.attempts }
+  claim if succeeds {
+    after Growth.try_add returned :added(_) { draws.direction.calls.size >= @plan.attempts }
+  }
+
   var heading = List.filled(@bounds.dimensions(), 0.0)
   var position = List.filled(@bounds.dimensions(), 0.0)
   var blockers = Blockers.new(), misses = 0
   while misses < @plan.attempts {
+    invariant draws.direction.calls.size >= misses
+    invariant after Growth.try_add returned :added(_) { draws.direction.calls.size >= misses }
+
     misses += 1
     draws.direction(edit heading, () => check_random(random()))
     @bounds.flatten(edit heading, parent.spacing)
