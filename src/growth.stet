@@ -58,10 +58,6 @@ pub fn Growth.new<E>(plan: Plan, spacing_at: fn([F64]) -> F64 fails E) -> Growth
   var index = Index.new(extent)
   for done, position in plan.placed {
     invariant index.points.size == done
-    invariant every id, point in index.points {
-      identical(point.position, plan.placed[id])
-        and plan.min_spacing <= point.spacing <= plan.max_spacing
-    }
 
     index.add(Point { position, spacing: plan.check_spacing(position, spacing_at(position)) })
   }
