@@ -67,15 +67,28 @@ More dimensions may need more width. For a narrower region, raise `attempts`: wi
 Time is roughly linear in the points, and memory doesn't depend on the size of the box. On one core, bench/main.stet took about 6 µs a point in a plane (for 9,000 points or 900,000), 12 µs in 3 dimensions and 40 µs in 6.
 
 ## What's proved
-These hold for every scatter that returns, in any dimension, whatever the random numbers, if `is_inside` and `spacing_at` depend only on the position.
+These hold in any dimension, whatever the random numbers, if `is_inside` and `spacing_at` depend only on the position.
+
+Of every scatter that returns:
 - Every new point is in the box and passes `is_inside`.
 - Every new point is farther from every other point than the larger of their two spacings, which are the ones that `spacing_at` gives. That's by Pythagoras's rule in floating point.
 - The placed points come back first, in order and unchanged.
+- The plan made sense, and every point's spacing is within its limits.
+- Exactly `start_attempts` random starts were tried. Each point that was grown from got at least `attempts` tries, and that many again after each point that it added.
+
+Of every call:
+- It only fails with a `Problem` if the plan makes no sense, if `spacing_at` gave the spacing that's reported and that's outside the limits, or if the random number that's reported is out of range.
+- `is_inside` is only asked about the box, and `spacing_at` about the region and the placed points.
 
 The compiler also checks that the package reads no clock and no random numbers of its own.
+
+The proofs are made for any three functions that can't fail and use no port (proved.stet). They don't say that a call ends or doesn't panic, or that it finds any points.
 
 ## What's only tested
 - That points are far enough apart in exact arithmetic too. The distance test has a margin for rounding.
 - That the same inputs and random numbers give the same scatter. Another version of this package or of Stet may give a different one.
-- That a scatter fills the space that it can reach, favours no direction, and ends without a panic in roughly linear time.
-- That good input is accepted, and bad input refused. Your plan, spacings and random numbers are checked on every call.
+- That it's Bridson's method: parents are taken in random order, tries fall one to two spacings away in every direction alike, and a parent stops at its first run of `attempts` misses. In a square with one spacing, whole scatters are compared with a plain version.
+- That growth fills wide regions, thin boxes, and passages three spacings wide. Straight passages are tested in 2 to 6 dimensions, and bends and changes of spacing in a plane. Of the table for narrower ones, the tests check only the widths of 1 and 1.5 in a plane.
+- That it ends without a panic, in roughly linear time. A point's work is counted, and large scatters are timed, in 2, 3 and 5 dimensions, and in a plane with spacings from 1 to 100.
+- That a bad random number is refused, and so is a bad spacing at a position that isn't kept. Both are checked on every call.
+- That a failure names the right axis or placed point, and that a failure of one of your functions stops the scatter.
