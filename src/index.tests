@@ -124,3 +124,13 @@ test "one large spacing adds at most a leaf for each level to a search" {
   // From inside its own leaf, it adds none.
   expect count_looks(index, [30.0, 30.0], 1.0) == leaf_capacity + 1
 }
+
+test "where floats are coarser than the spacing, leaves are as wide as the floats' step" {
+  // Floats near 1e17 are 16 apart, so the first axis can't be cut.
+  var index = Index.new(Bounds { low: [1e17, 0.0], high: [1e17 + 16.0, 1024.0] })
+  for y in 0..4096 {
+    index.add(Point { position: [1e17, F64(y) / 4.0], spacing: 0.2 })
+  }
+
+  expect index.root.depth() == 6 and count_looks(index, [1e17, 520.0], 0.2) == 64
+}
