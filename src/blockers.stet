@@ -5,8 +5,12 @@
 
 import ./space { Point }
 
+const max_numbers = 512
+
 // Each point is a row: the inverse of its spacing, and then its coordinates.
 pub type Blockers { rows: List<F64> }
+  // Every try reads all of the rows, and its cost mustn't grow with the scatter.
+  claim @rows.size <= max_numbers
 
 pub fn Blockers.new() -> Blockers { Blockers { rows: [] } }
 
