@@ -14,7 +14,10 @@ pub type Blockers { rows: List<F64> }
 
 pub fn Blockers.new() -> Blockers { Blockers { rows: [] } }
 
+// Leaves the point out if there's no room, since the index still finds it. A parent with a large
+// spacing can have any number of children in a dense area.
 pub fn Blockers.add(edit self, point: Point) {
+  if @rows.size + 1 + point.position.size > max_numbers { return }
   @rows.push(1.0 / point.spacing)
   @rows.extend(point.position)
 }
