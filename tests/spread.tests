@@ -25,6 +25,11 @@ test "growth runs the length of a box that's thin on many axes" {
   expect longest_gap(points.map(point => point.position[0]), length) < 3.0
 }
 
+test "flat ground fills from a placed point on it, though another is just above that" {
+  plan = Plan { ..cube(3, 30.0), high: [30.0, 30.0, 0.0], start_attempts: 0 }
+  expect fill(Plan { ..plan, placed: [[5.0, 5.0, 0.1], [5.0, 5.0, 0.0]] }).size > 500
+}
+
 // A straight, round passage from the origin, in a box that's wide all around it.
 data Passage { heading: List<F64>, length: F64, width: F64 }
 
