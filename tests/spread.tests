@@ -30,6 +30,30 @@ test "flat ground fills from a placed point on it, though another is just above 
   expect fill(Plan { ..plan, placed: [[5.0, 5.0, 0.1], [5.0, 5.0, 0.0]] }).size > 500
 }
 
+test "a box fills from a placed point in it, whatever is placed around that" (seed: u32) {
+  var rng = random.new(seed)
+  dimensions = rng.between(1, 4)
+  var high = List.filled_by(dimensions, _ => [0.0, 1e-6, 0.05, 0.5, 2.0, 4.5][rng.below(6)])
+  high[0] = 30.0
+
+  // The start is in a corner, so most of its neighbours are outside, where the spacing may be
+  // larger.
+  start = List.filled(dimensions, 0.0)
+  outer_spacing = [1.0, 1.5, 4.0][rng.below(3)]
+  scale = [1e-9, 0.1, 1.0][rng.below(3)]
+  var placed = List.filled_by(rng.between(1, 4), _ => start.map(_ => scale * rng.normal()))
+  placed.insert(rng.below(placed.size + 1), start)
+
+  points = scatter(
+    Plan { ..cube(dimensions, 0.0, 1.0, 4.0), high, placed, start_attempts: 0 },
+    _ => true,
+    at => if every i in 0..dimensions { 0.0 <= at[i] <= high[i] } { 1.0 } else { outer_spacing },
+    () => rng.float(),
+  )
+
+  expect points.any(point => point.position[0] > 28.0)
+}
+
 // A straight, round passage from the origin, in a box that's wide all around it.
 data Passage { heading: List<F64>, length: F64, width: F64 }
 
