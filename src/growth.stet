@@ -141,6 +141,7 @@ fn Growth.surround<E>(
     after Growth.try_add returned :added(_) { draws.direction.calls.size >= @plan.attempts }
   }
 
+  origin = @bounds.step_origin(parent)
   var heading = List.filled(@bounds.dimensions(), 0.0)
   var position = List.filled(@bounds.dimensions(), 0.0)
   var blockers = Blockers.new(), misses = 0
@@ -158,7 +159,7 @@ fn Growth.surround<E>(
     stretch = 1.0 + check_random(random())
     var distance = parent.spacing * stretch
     for _ in 0..tries_per_heading {
-      @bounds.step(edit position, parent.position, heading, distance)
+      @bounds.step(edit position, origin, heading, distance)
       if blockers.cover(position) { break }
       match @try_add(position, is_inside, spacing_at) {
         :added(id) => {

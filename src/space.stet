@@ -43,10 +43,24 @@ pub fn Bounds.contains(self, position: [F64]) -> Bool {
 // every step in a thin box would leave it, and every step in a flat one.
 pub fn Bounds.flatten(self, edit heading: [F64], spacing: F64) {
   for axis, edit x in heading {
-    room = @width(axis) / 4.0
-    if room < spacing { x *= room / spacing }
+    if @room(axis) < spacing { x *= @room(axis) / spacing }
   }
 }
+
+// Returns where a point's steps start. That's its position, unless it's within a step of the box on
+// a thin axis. There they start from the nearest face, since flattened steps would never reach it.
+pub fn Bounds.step_origin(self, point: Point) -> List<F64> {
+  var origin = copy point.position
+  for axis, edit x in origin {
+    nearest = x.clamp(@low[axis], @high[axis])
+    if @room(axis) < point.spacing and (x - nearest).abs() < 2.0 * point.spacing { x = nearest }
+  }
+
+  origin
+}
+
+// The box is thin on an axis for any spacing that's larger than this.
+fn Bounds.room(self, axis: Size) -> F64 { @width(axis) / 4.0 }
 
 // Puts `position` at a distance from `origin`. It goes the opposite way on any axis where it would
 // leave the box, because in many dimensions nearly every point is close to some faces.

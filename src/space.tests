@@ -68,3 +68,9 @@ test "a heading shrinks on just the axes that are less than four spacings wide" 
   Bounds { low: [0.0, 0.0, 0.0, 0.0], high: [99.0, 8.0, 6.0, 0.0] }.flatten(edit heading, 2.0)
   expect heading == [1.0, 1.0, 0.75, 0.0]
 }
+
+test "steps start from the nearest face only on a thin axis, and from within two spacings" {
+  bounds = Bounds { low: [0.0, 0.0], high: [8.0, 7.0] }
+  (y, expected) = each((3.0, 3.0), (-3.9, 0.0), (10.9, 7.0), (-4.0, -4.0), (11.0, 11.0))
+  expect bounds.step_origin(Point { position: [-1.0, y], spacing: 2.0 }) == [-1.0, expected]
+}
