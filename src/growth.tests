@@ -84,3 +84,10 @@ test "placed points outside the box don't pile up in one leaf" {
   growth = Growth.new(Plan { ..from_corner([5.0, 5.0]), placed }, _ => 1.0)
   expect index.count_looks(growth.index, placed[1000], 1.0) < 100
 }
+
+test "a point's work doesn't grow with the scatter, though one axis is too coarse to cut" {
+  // Floats near 1e19 are 2,048 apart.
+  low: List<F64> = [1e19, 0.0, 0.0]
+  plan = Plan { ..from_corner([1e19 + 2048.0, 60.0, 60.0]), low, placed: [low] }
+  expect measure(plan, _ => 1.0).looks_per_search < 50.0
+}
