@@ -134,3 +134,25 @@ test "where floats are coarser than the spacing, leaves are as wide as the float
 
   expect index.root.depth() == 6 and count_looks(index, [1e17, 520.0], 0.2) == 64
 }
+
+test "a row of points is cut up, whatever the box's other axes are" (seed: u32) {
+  var rng = random.new(seed)
+  dimensions = rng.between(2, 4)
+  low = List.filled_by(dimensions, _ => [0.0, 1e9, 1e17, -1e19, 1e300][rng.below(5)])
+
+  // An axis is flat, or a few floats wide, or a great many.
+  floats: List<u64> = [0, 1, 2, 3, 1 << 40]
+  high = low.map(x => F64.from_ordered_bits(x.ordered_bits() + floats[rng.below(5)]))
+  var bounds = Bounds { low, high }, position = copy low
+  axis = rng.below(dimensions)
+  bounds.low[axis] = 0.0
+  bounds.high[axis] = 1024.0
+  var index = Index.new(bounds)
+  for x in 0..1024 {
+    position[axis] = F64(x) + 0.5
+    index.add(Point { position, spacing: 1.0 })
+  }
+
+  position[axis] = 512.0
+  expect count_looks(index, position, 1.0) <= 2 * leaf_capacity
+}
