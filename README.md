@@ -64,7 +64,7 @@ This is how many spacings growth went for each time that it stopped, along a str
 More dimensions may need more width. For a narrower region, raise `attempts`: with 150, a strip one spacing wide in a plane had no stop in 3,000,000. You can also raise `start_attempts`, or place points along it.
 
 ## Speed
-Time is roughly linear in the points, and memory doesn't depend on the size of the box. On one core, bench/main.stet took about 6 µs a point in a plane (for 9,000 points or 900,000), 12 µs in 3 dimensions and 40 µs in 6. A point costs more where coordinates are so large that the floats are farther apart than the spacing.
+Time is roughly linear in the points, and memory doesn't depend on the size of the box. On one core, bench/main.stet took about 6 µs a point in a plane (for 9,000 points or 900,000), 12 µs in 3 dimensions and 40 µs in 6.
 
 ## What's proved
 These hold in any dimension, whatever the random numbers, if `is_inside` and `spacing_at` depend only on the position.

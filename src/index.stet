@@ -101,17 +101,30 @@ fn Node.insert(edit self, points: [Point], id: Size) {
   }
 }
 
-// Returns the axis and the coordinate to cut at, if the leaf has outgrown its capacity.
+// Returns the axis and the coordinate to cut at, if the leaf has outgrown its capacity. The axis is
+// the widest of those that can be cut.
 fn Leaf.choose_cut(self, newest: Point) -> (Size, F64)? {
   if @ids.size <= leaf_capacity { return none }
 
+  var cut: (Size, F64)? = none, widest = 0.0
+  for axis in 0..@cell.dimensions() {
+    if @cell.width(axis) > widest and @middle(axis, newest.spacing) is some(at) {
+      cut = (axis, at)
+      widest = @cell.width(axis)
+    }
+  }
+
+  cut
+}
+
+// Returns where to cut the cell on an axis, unless it's too narrow or has no float in between.
+fn Leaf.middle(self, axis: Size, spacing: F64) -> F64? {
   // Pre-placed points may be in a heap, which no number of cuts would part.
-  axis = @cell.widest_axis()
-  if @cell.width(axis) < newest.spacing / 2.0 { return none }
+  if @cell.width(axis) < spacing / 2.0 { return none }
   (low, high) = (@cell.low[axis], @cell.high[axis])
-  is_vast = high - low > vast_width * newest.spacing
+  is_vast = high - low > vast_width * spacing
   middle = if is_vast { middle_float(low, high) } else { low / 2.0 + high / 2.0 }
-  if low < middle < high { (axis, middle) } else { none }
+  if low < middle < high { middle } else { none }
 }
 
 // Returns the float that has as many others between it and `low` as between it and `high`.

@@ -125,14 +125,14 @@ test "one large spacing adds at most a leaf for each level to a search" {
   expect count_looks(index, [30.0, 30.0], 1.0) == leaf_capacity + 1
 }
 
-test "where floats are coarser than the spacing, leaves are as wide as the floats' step" {
+test "where floats are coarser than the spacing on one axis, the other is still cut" {
   // Floats near 1e17 are 16 apart, so the first axis can't be cut.
   var index = Index.new(Bounds { low: [1e17, 0.0], high: [1e17 + 16.0, 1024.0] })
   for y in 0..4096 {
     index.add(Point { position: [1e17, F64(y) / 4.0], spacing: 0.2 })
   }
 
-  expect index.root.depth() == 6 and count_looks(index, [1e17, 520.0], 0.2) == 64
+  expect index.root.depth() == 8 and count_looks(index, [1e17, 522.0], 0.2) == leaf_capacity
 }
 
 test "a row of points is cut up, whatever the box's other axes are" (seed: u32) {
@@ -153,6 +153,7 @@ test "a row of points is cut up, whatever the box's other axes are" (seed: u32) 
     index.add(Point { position, spacing: 1.0 })
   }
 
+  // Each cut waits for one more point, and it takes six on each axis to get from 1,024 wide to 16.
   position[axis] = 512.0
-  expect count_looks(index, position, 1.0) <= 2 * leaf_capacity
+  expect count_looks(index, position, 1.0) <= 2 * (leaf_capacity + 6 * dimensions)
 }
