@@ -99,6 +99,21 @@ test "growth crosses from a dense area to a sparse one, at a step or up a steep 
   expect has_point_near(points, [120.0, 15.0], 18.0)
 }
 
+test "growth gets out of a funnel, where the spacing rises faster than the distance" {
+  var rng = random.new(each(1..=3))
+  plan = Plan {
+    ..cube(2, 4000.0, 1.0, 1000.0),
+    low: [-4000.0, -4000.0],
+    placed: [[0.0, 0.0]],
+    start_attempts: 0,
+  }
+
+  points =
+    scatter(plan, _ => true, at => (1.1 * at[0].hypot(at[1])).clamp(1.0, 1000.0), () => rng.float())
+
+  expect points.size > 30
+}
+
 test "growth runs the length of a thin or flat box" {
   plan = Plan { ..cube(3, 100.0), high: [100.0, each(0.0, 0.001, 0.3), 0.0], start_attempts: 1 }
   points = fill(plan, each(1..=3))
