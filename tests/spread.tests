@@ -145,3 +145,22 @@ test "growth goes round a ring that's three of its largest spacings wide" {
 
   expect has_point_near(points, [-200.0, -15.0], 7.5)
 }
+
+test "growth climbs any slope of spacings, up to a trillion times the least" (seed: u32) {
+  var rng = random.new(seed)
+  dimensions = rng.between(1, 3)
+  slope = [0.5, 0.9, 0.999, 1.0, 1.001, 1.1, 2.0, 10.0, 1e6][rng.below(9)]
+  base = F64(rng.below(2))
+  top = 10.0.powi(rng.between(1, 12))
+
+  // The spacing rises all around the start, and the far corner is well past the top of the slope.
+  plan = cube(dimensions, 6.0 * top, 1.0, top)
+  points = scatter(
+    Plan { ..plan, placed: [plan.low], start_attempts: 0 },
+    _ => true,
+    at => (base + slope * distance(at, plan.low)).clamp(1.0, top),
+    () => rng.float(),
+  )
+
+  expect has_point_near(points, plan.high, 3.0 * top)
+}
