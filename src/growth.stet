@@ -6,9 +6,11 @@ import ./index { Index, is_clear_of }
 import ./plan { Plan, Problem, check_random }
 import ./space { Bounds, Point, is_in_box }
 
-// A try may land where the spacing is larger than its distance from the parent. It then moves out
+// A try may land where the spacing is so large that its own parent is in the way. It then moves out
 // along its heading, since growth could otherwise never cross from a dense area to a sparse one.
-const tries_per_heading = 8
+// On the worst slope each move goes only one to two times as far as the last, and this many are
+// enough for spacings that differ by a factor of a trillion.
+const tries_per_heading = 64
 
 // What came of trying a position. If it was crowded, this has the id of a point that's in the way,
 // and the spacing at the position.
@@ -167,7 +169,8 @@ fn Growth.surround<E>(
           misses = 0
           break
         }
-        :crowded(_, spacing) if spacing > distance => distance = spacing * stretch
+        :crowded(_, spacing) if spacing * stretch > distance and parent.crowds(position, spacing) =>
+          distance = spacing * stretch
         :crowded(id, _) => {
           blockers.add(@index.points[id])
           break

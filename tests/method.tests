@@ -183,9 +183,9 @@ test "of two placed points within a quarter of a spacing, only one is a parent" 
   expect tries(plan, spacing: 2.0).size == parents
 }
 
-test "a try that finds a larger spacing moves straight out to it, for at most 8 positions" {
+test "a try that finds a larger spacing moves straight out to it, for at most 64 positions" {
   // The spacing outruns every try, so all of them are too close to the parent.
-  plan = Plan { ..cube(2, 1e9, 1.0, 1e9), low: [-1e9, -1e9], placed: [[0.0, 0.0]] }
+  plan = Plan { ..cube(2, 1e60, 1.0, 1e60), low: [-1e60, -1e60], placed: [[0.0, 0.0]] }
   var rng = random.new(each(1..=3)), asked = List<List<F64>>()
   points = scatter(
     Plan { ..plan, attempts: 1, start_attempts: 0 },
@@ -199,9 +199,9 @@ test "a try that finds a larger spacing moves straight out to it, for at most 8 
 
   // The first try is some multiple of the parent's spacing away, and each of the rest is the same
   // multiple of the spacing that the last one found.
-  expect points.size == 1 and asked.size == 8
+  expect points.size == 1 and asked.size == 64
   stretch = distance(asked[0], [0.0, 0.0])
-  for i in 1..8 {
+  for i in 1..64 {
     for axis in 0..2 {
       expect (asked[i][axis] / asked[i - 1][axis] - 3.0 * stretch).abs() < 1e-9
     }
