@@ -98,6 +98,7 @@ pub fn Growth.try_start<E>(
   }
 
   claim if fails Problem(problem) { (old @plan).has_cause_for(problem, spacing_at) }
+  claim if succeeds { Growth.try_add.calls.size == 1 }
 
   var position = List.filled(@bounds.dimensions(), 0.0)
   draws.anywhere(edit position, @bounds, () => check_random(random()))
@@ -193,6 +194,22 @@ fn Growth.try_add<E>(
   }
 
   claim if fails Problem(problem) { (old @plan).has_cause_for(problem, spacing_at) }
+
+  // A position is only turned down for a reason.
+  claim if succeeds and result is :outside {
+    not (is_in_box(position, @plan.low, @plan.high) and is_inside(position))
+  }
+
+  claim if succeeds and result is :crowded(id, _) {
+    id < @index.points.size and @index.points[id].crowds(position, spacing_at(position))
+  }
+
+  claim if succeeds and result is :added(id) {
+    id == (old @index).points.size
+      and id < @index.points.size
+      and identical(@index.points[id].position, position)
+      and @active.has(id)
+  }
 
   if not @bounds.contains(position) or not is_inside(position) { return :outside }
   spacing = @plan.check_spacing(position, spacing_at(position))
