@@ -45,11 +45,13 @@ pub fn scatter<E>(
   }
 
   claim if succeeds {
-    every i in plan.placed.size..result.size { is_inside(result[i].position) }
+    every i in plan.placed.size..result.size { is_inside(result[i].position) returns true }
   }
 
   claim if succeeds {
-    every point in result { point.spacing == spacing_at(point.position) }
+    every point in result {
+      spacing_at(point.position) returns given and point.spacing == given
+    }
   }
 
   // Bad input is refused, and nothing else is.
@@ -74,7 +76,7 @@ pub fn scatter<E>(
 
   // This carries the region over to the result, which also shortens the search.
   prove every i in plan.placed.size..growth.index.points.size {
-    is_inside(growth.index.points[i].position)
+    is_inside(growth.index.points[i].position) returns true
   }
 
   growth.into_points()

@@ -1,13 +1,15 @@
 // The claims of a function that takes functions are proved for those that something passes it. This
-// passes any that a program could store. The package's users can't import it.
+// passes any that a program could store, which may fail. The package's users can't import it.
 
 import ./poisson { Plan, Point, scatter }
 import ./src/space { is_in_box }
 
+pub data Stop { reason: Int }
+
 pub data Caller {
-  is_inside: fn([F64]) -> Bool,
-  spacing_at: fn([F64]) -> F64,
-  draw: fn(edit List<Int>) -> F64,
+  is_inside: fn([F64]) -> Bool fails Stop,
+  spacing_at: fn([F64]) -> F64 fails Stop,
+  draw: fn(edit List<Int>) -> F64 fails Stop,
 }
 
 pub fn scatter_for(caller: Caller, plan: Plan, edit state: List<Int>) -> List<Point> {
@@ -15,7 +17,7 @@ pub fn scatter_for(caller: Caller, plan: Plan, edit state: List<Int>) -> List<Po
   claim before ask_region(_, at) { is_in_box(at, plan.low, plan.high) }
   claim before ask_spacing(_, at) {
     (any position in plan.placed { identical(position, at) })
-      or (is_in_box(at, plan.low, plan.high) and caller.is_inside(at))
+      or (is_in_box(at, plan.low, plan.high) and caller.is_inside(at) returns true)
   }
 
   scatter(

@@ -49,7 +49,9 @@ pub fn Growth.new<E>(plan: Plan, spacing_at: fn([F64]) -> F64 fails E) -> Growth
   }
 
   claim if succeeds {
-    every point in result.index.points { point.spacing == spacing_at(point.position) }
+    every point in result.index.points {
+      spacing_at(point.position) returns given and point.spacing == given
+    }
   }
 
   claim if fails Problem(problem) { plan.has_cause_for(problem, spacing_at) }
@@ -227,7 +229,8 @@ pub spec fn Growth.agrees_with<E>(
   spacing_at: fn([F64]) -> F64 fails E,
 ) -> Bool {
   every id, point in @index.points {
-    point.spacing == spacing_at(point.position)
-      and (id < @plan.placed.size or is_inside(point.position))
+    spacing_at(point.position) returns given
+      and point.spacing == given
+      and (id < @plan.placed.size or is_inside(point.position) returns true)
   }
 }
