@@ -1,7 +1,7 @@
 // The claims of a function that takes functions are proved for those that something passes it. This
 // passes any that a program could store, which may fail. The package's users can't import it.
 
-import ./poisson { Plan, Point, scatter }
+import ./poisson { Plan, Point, Problem, scatter }
 import ./src/space { is_in_box }
 
 pub data Stop { reason: Int }
@@ -20,11 +20,16 @@ pub fn scatter_for(caller: Caller, plan: Plan, edit state: List<Int>) -> List<Po
       or (is_in_box(at, plan.low, plan.high) and caller.is_inside(at) returns true)
   }
 
+  // A random number is only blamed if it was really drawn.
+  claim if fails Problem.bad_random_number(number) {
+    last ask_random(_, _) returned drawn and identical(drawn, number)
+  }
+
   scatter(
     plan,
     at => ask_region(caller, at),
     at => ask_spacing(caller, at),
-    () => caller.draw(edit state),
+    () => ask_random(caller, edit state),
   )
 }
 
@@ -32,3 +37,5 @@ pub fn scatter_for(caller: Caller, plan: Plan, edit state: List<Int>) -> List<Po
 fn ask_region(caller: Caller, at: [F64]) -> Bool { caller.is_inside(at) }
 
 fn ask_spacing(caller: Caller, at: [F64]) -> F64 { caller.spacing_at(at) }
+
+fn ask_random(caller: Caller, edit state: List<Int>) -> F64 { caller.draw(edit state) }
