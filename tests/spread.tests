@@ -54,6 +54,13 @@ test "a box fills from a placed point in it, whatever is placed around that" (se
   expect points.any(point => point.position[0] > 28.0)
 }
 
+test "a small plot fills from a building beside it, whose clearing is wider than the plot" {
+  var rng = random.new(each(1..=3))
+  plan = Plan { ..cube(2, 30.0, 1.0, 50.0), placed: [[-60.0, 15.0]], start_attempts: 0 }
+  points = scatter(plan, _ => true, at => if at[0] < 0.0 { 50.0 } else { 1.0 }, () => rng.float())
+  expect points.size > 500
+}
+
 // A straight, round passage from the origin, in a box that's wide all around it.
 data Passage { heading: List<F64>, length: F64, width: F64 }
 
