@@ -123,6 +123,22 @@ test "tries lie evenly from one to two of the parent's own spacings away" {
   expect are_even(rings, 0.15)
 }
 
+test "a parent near a box of any shape tries it, and only within two spacings" (seed: u32) {
+  var rng = random.new(seed)
+  dimensions = rng.between(1, 4)
+  var high = List.filled_by(dimensions, _ => [0.0, 1e-6, 0.05, 0.5, 2.0, 30.0][rng.below(6)])
+  high[0] = [0.8, 2.0, 30.0][rng.below(3)]
+
+  // The parent is off the box's low corner, by half a spacing to one and a half.
+  away = high.map(_ => -rng.normal().abs())
+  plan = Plan { ..lone_parent(dimensions, 1000), high }
+  scale = (0.5 + rng.float()) / distance(away, plan.low)
+  parent = away.map(x => x * scale)
+  asked = tries(Plan { ..plan, placed: [parent] })
+  expect not asked.is_empty()
+  for at in asked { expect distance(at, parent) < 2.0 }
+}
+
 test "tries go every way alike, in a box as little as four spacings wide" {
   dimensions = each(2, 3, 4, 5)
   var plan = lone_parent(dimensions, 32_000)
