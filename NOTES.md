@@ -19,5 +19,5 @@
 - A position that's exactly a spacing from another point, or within rounding of that, is turned down.
 - A plan needs at least one dimension, a finite width on each axis, finite limits with 0 < min <= max, and finite pre-placed points.
 - Growth crosses from a dense area to a sparse one, even where the spacing jumps or rises steeply, by a factor of up to a trillion.
-- On an axis where the box is less than four spacings wide, growth leans toward the wider axes. In a long box, a step that's too large for such an axis wraps around on it. A placed point that's less than two spacings outside the box on such an axis grows from the nearest face.
+- On an axis where the box is less than four spacings wide, growth leans toward the wider axes. In a long box, a step that's too large for such an axis wraps around on it. A placed point that's outside the box on such an axis, and less than two spacings from it, grows from the box's nearest point, and the way there counts as part of each step.
 - Of pre-placed points within a quarter of a spacing of each other, only one with the largest spacing is grown from. They all keep new points away.

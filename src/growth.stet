@@ -162,9 +162,9 @@ fn Growth.surround<E>(
     // Every distance is as likely. Even chances by volume would, in many dimensions, put nearly all
     // tries at the far edge, and leave the scatter loose.
     stretch = 1.0 + check_random(random())
-    var distance = parent.spacing * stretch
+    var distance = parent.spacing * origin.rest_of(stretch)
     for _ in 0..tries_per_heading {
-      @bounds.step(edit position, origin, heading, distance)
+      @bounds.step(edit position, origin.position, heading, distance)
       if blockers.cover(position) { break }
       match @try_add(position, is_inside, spacing_at) {
         :added(id) => {

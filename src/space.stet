@@ -47,16 +47,28 @@ pub fn Bounds.flatten(self, edit heading: [F64], spacing: F64) {
   }
 }
 
-// Returns where a point's steps start. That's its position, unless it's within a step of the box on
-// a thin axis. There they start from the nearest face, since flattened steps would never reach it.
-pub fn Bounds.step_origin(self, point: Point) -> List<F64> {
-  var origin = copy point.position
-  for axis, edit x in origin {
-    nearest = x.clamp(@low[axis], @high[axis])
-    if @room(axis) < point.spacing and (x - nearest).abs() < 2.0 * point.spacing { x = nearest }
+// Where a point's steps start, and how far that is from the point, in its spacings.
+pub data Origin { position: List<F64>, head_start: F64 }
+
+// A point's steps start at its position, unless it's within a step of the box, and outside it on a
+// thin axis. Flattened steps would never reach the box, so they start from its nearest point.
+pub fn Bounds.step_origin(self, point: Point) -> Origin {
+  var nearest = copy point.position, head_start = 0.0, is_off_thin_axis = false
+  for axis, x in point.position {
+    if @spans(axis, x) { continue }
+    nearest[axis] = x.clamp(@low[axis], @high[axis])
+    head_start = head_start.hypot((x - nearest[axis]) / point.spacing)
+    if @room(axis) < point.spacing { is_off_thin_axis = true }
   }
 
-  origin
+  if is_off_thin_axis and head_start < 2.0 { return Origin { position: nearest, head_start } }
+  Origin { position: point.position, head_start: 0.0 }
+}
+
+// Returns what's left of a step of one to two spacings, after the head start. If that's longer than
+// some steps, they're all spread over the rest of the way, so that none pile up on the face.
+pub fn Origin.rest_of(self, stretch: F64) -> F64 {
+  if @head_start <= 1.0 { stretch - @head_start } else { (stretch - 1.0) * (2.0 - @head_start) }
 }
 
 // The box is thin on an axis for any spacing that's larger than this.

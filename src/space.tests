@@ -72,5 +72,17 @@ test "a heading shrinks on just the axes that are less than four spacings wide" 
 test "steps start from the nearest face only on a thin axis, and from within two spacings" {
   bounds = Bounds { low: [0.0, 0.0], high: [8.0, 7.0] }
   (y, expected) = each((3.0, 3.0), (-3.9, 0.0), (10.9, 7.0), (-4.0, -4.0), (11.0, 11.0))
-  expect bounds.step_origin(Point { position: [-1.0, y], spacing: 2.0 }) == [-1.0, expected]
+  origin = bounds.step_origin(Point { position: [1.0, y], spacing: 2.0 })
+  expect origin == Origin { position: [1.0, expected], head_start: (y - expected).abs() / 2.0 }
+
+  // A point that's outside on a wide axis moves only if it's outside on a thin one too.
+  expect bounds.step_origin(Point { position: [-1.0, 3.0], spacing: 2.0 }).position == [-1.0, 3.0]
+  corner = bounds.step_origin(Point { position: [-1.5, -2.0], spacing: 2.0 })
+  expect corner == Origin { position: [0.0, 0.0], head_start: 1.25 }
+}
+
+test "the way to the face is part of a step" {
+  (head_start, least, most) = each((0.0, 1.0, 2.0), (0.25, 0.75, 1.75), (1.5, 0.0, 0.5))
+  origin = Origin { position: [0.0], head_start }
+  expect [1.0, 1.5, 2.0].map(x => origin.rest_of(x)) == [least, (least + most) / 2.0, most]
 }

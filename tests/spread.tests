@@ -61,6 +61,11 @@ test "a small plot fills from a building beside it, whose clearing is wider than
   expect points.size > 500
 }
 
+test "a thin box fills from a placed point that's off both its end and its side" {
+  plan = Plan { ..cube(2, 30.0), high: [30.0, 0.05], placed: [[-1.01, -1.03]], start_attempts: 0 }
+  expect fill(plan, each(1..=3)).any(point => point.position[0] > 28.0)
+}
+
 // A straight, round passage from the origin, in a box that's wide all around it.
 data Passage { heading: List<F64>, length: F64, width: F64 }
 
