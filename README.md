@@ -64,7 +64,7 @@ This is how many spacings growth went for each time that it stopped, along a str
 More dimensions may need more width. For a narrower region, raise `attempts`: with 150, a strip one spacing wide in a plane had no stop in 3,000,000. You can also raise `start_attempts`, or place points along it.
 
 ## Speed
-Time is roughly linear in the points, and memory doesn't depend on the size of the box. On one core, bench/main.stet took about 6 µs a point in a plane (for 9,000 points or 900,000), 12 µs in 3 dimensions and 40 µs in 6. In many more, a cube is only a spacing or two wide and most points are neighbours, so time is closer to quadratic: in 12 dimensions, 2,000 points took 0.2 s and 8,000 took 3 s.
+Time is roughly linear in the points, and memory doesn't depend on the size of the box. On one core, bench/main.stet took about 6 µs a point in a plane (for 9,000 points or 900,000), 12 µs in 3 dimensions and 40 µs in 6. In many more, it's still linear in a box that's made longer on one axis: in 12 dimensions, with eleven of them one spacing wide, 15,000 points took 0.6 s and 30,000 took 1.4 s. But a cube there is only a spacing or two wide and most points are neighbours, so time is closer to quadratic: in 12 dimensions, 2,000 points took 0.2 s and 8,000 took 3 s.
 
 ## What's proved
 These hold in any dimension, whatever the random numbers, if `is_inside` and `spacing_at` depend only on the position.
@@ -90,6 +90,6 @@ The proofs are made for any three functions that use no port, whether or not the
 - That the same inputs and random numbers give the same scatter. Another version of this package or of Stet may give a different one.
 - That it's Bridson's method: parents are taken in random order, tries fall one to two spacings away in every direction alike, and a parent stops at its first run of `attempts` misses. In a square with one spacing, whole scatters are compared with a plain version.
 - That growth fills wide regions, thin boxes, and passages three spacings wide. Straight passages are tested in 2 to 6 dimensions, bends and jumps of spacing in a plane, and slopes of spacing in 1 to 3. Of the table for narrower ones, the tests check only the widths of 1 and 1.5 in a plane.
-- That it ends without a panic, in roughly linear time. A point's work is counted, and large scatters are timed, in 2, 3 and 5 dimensions, and in a plane with spacings from 1 to 100. A forest around a clearing of 250 spacings is timed too.
+- That it ends without a panic, in roughly linear time. A point's work is counted, and large scatters are timed, in 2, 3 and 5 dimensions, in a long box of 12, and in a plane with spacings from 1 to 100. A forest around a clearing of 250 spacings is timed too.
 - That bad random numbers are refused, and that a bad spacing is refused even at a position that isn't kept. Each number and spacing is checked on every call.
 - That a failure names the right axis or placed point, and that a failure of one of your functions stops the scatter.

@@ -70,6 +70,11 @@ test "a point's work doesn't grow with the scatter, in five dimensions" {
   expect_steady_work(from_corner([2.0, 2.0, 2.0, 2.0, 100.0]), usual, _ => 1.0)
 }
 
+test "a point's work doesn't grow with the scatter, in a long box of twelve dimensions" {
+  usual = Work { random_numbers: 540.0, searches: 22.0, looks_per_search: 255.0 }
+  expect_steady_work(from_corner(List.filled(11, 1.0) + [24.0]), usual, _ => 1.0)
+}
+
 test "a point's work doesn't grow with the scatter, as spacings rise or jump from 1 to 100" {
   slope = each(0.025, 1000.0)
   usual = Work { random_numbers: 76.0, searches: 7.5, looks_per_search: 22.0 }

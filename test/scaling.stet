@@ -32,10 +32,33 @@ fn is_linear(name: Str, high: [F64], max_spacing: F64 = 1.0) -> Bool {
   count > 70 * small_count and slowdown < 6.0
 }
 
+// A box of 12 dimensions that's twice as long has twice the points, in about twice the time.
+fn doubles_in_12_dimensions() -> Bool {
+  thin = List.filled(11, 1.0)
+
+  // Quadratic time would be only twice as slow, so this takes the best of five runs of each.
+  var short_seconds = F64.infinity(), long_seconds = F64.infinity(), growth = 0.0
+  for _ in 0..5 {
+    (short, long) = (fill(thin + [160.0], 1.0), fill(thin + [320.0], 1.0))
+    growth = F64(long.0) / F64(short.0)
+    short_seconds = min(short_seconds, short.1)
+    long_seconds = min(long_seconds, long.1)
+  }
+
+  slowdown = long_seconds / short_seconds
+  Console.print(
+    "12 dimensions: {growth.to_fixed(2)} times the points, each {slowdown.to_fixed(1)} times as slow"
+  )
+
+  1.9 < growth < 2.1 and slowdown < 1.6
+}
+
 fn main() -> u8 {
   results = [
     is_linear("3 dimensions", [8.0, 8.0, 50.0]),
     is_linear("5 dimensions", [2.0, 2.0, 2.0, 2.0, 60.0]),
+    is_linear("12 dimensions", List.filled(11, 1.0) + [10.0]),
+    doubles_in_12_dimensions(),
     is_linear("spacings from 1 to 100", [4000.0, 50.0], 100.0),
   ]
 
