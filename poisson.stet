@@ -64,6 +64,9 @@ pub fn scatter<E>(
 
   claim if succeeds { Growth.try_start.calls.size == plan.start_attempts }
 
+  // No limit cuts growth short.
+  claim before Growth.new(limit: limit) { limit is none }
+
   var growth = Growth.new(plan, spacing_at)
   growth.spread(is_inside, spacing_at, random)
   for _ in 0..plan.start_attempts {

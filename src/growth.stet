@@ -14,10 +14,12 @@ const tries_per_heading = 64
 
 // What came of trying a position. If it was crowded, this has the id of a point that's in the way,
 // and the spacing at the position.
-type Outcome = added(Size) | outside | crowded(Size, F64)
+type Outcome = added(Size) | outside | crowded(Size, F64) | full
 
 pub type Growth {
   pub readonly plan: Plan,
+  // Growth stops once it has this many new points.
+  pub readonly limit: Size?,
   bounds: Bounds,
   pub readonly index: Index,
   // The ids of the points that haven't yet been grown from.
@@ -32,6 +34,8 @@ pub type Growth {
   claim @plan.placed.size <= @index.points.size
   claim every id, position in @plan.placed { identical(@index.points[id].position, position) }
 
+  claim if @limit is some(limit) { @index.points.size <= @plan.placed.size + limit }
+
   // Each new point is in the box, and clear of all that came before it.
   claim every id in @plan.placed.size..@index.points.size {
     is_in_box(@index.points[id].position, @plan.low, @plan.high)
@@ -43,7 +47,12 @@ pub type Growth {
   }
 
 // Begins with the plan's placed points.
-pub fn Growth.new<E>(plan: Plan, spacing_at: fn([F64]) -> F64 fails E) -> Growth fails Problem | E {
+pub fn Growth.new<E>(
+  plan: Plan,
+  spacing_at: fn([F64]) -> F64 fails E,
+  limit: Size? = none,
+) -> Growth fails Problem | E {
+  claim if succeeds { result.limit == limit }
   claim if succeeds {
     identical(result.plan, plan) and result.index.points.size == plan.placed.size
   }
@@ -67,7 +76,7 @@ pub fn Growth.new<E>(plan: Plan, spacing_at: fn([F64]) -> F64 fails E) -> Growth
   }
 
   active = worth_growing(index.points, extent)
-  Growth { plan, bounds, index, active }
+  Growth { plan, limit, bounds, index, active }
 }
 
 // Returns the ids of the placed points to grow from. It leaves out one that's well inside the
@@ -84,6 +93,10 @@ fn worth_growing(placed: [Point], extent: Bounds) -> List<Size> {
   })
 
   ids
+}
+
+pub fn Growth.is_full(self) -> Bool {
+  @limit is some(limit) and @index.points.size - @plan.placed.size == limit
 }
 
 pub fn Growth.into_points(take self) -> List<Point> { @index.into_points() }
@@ -107,7 +120,7 @@ pub fn Growth.try_start<E>(
   _ = @try_add(position, is_inside, spacing_at)
 }
 
-// Grows from the active points, in random order, until there are none.
+// Grows from the active points, in random order, until there are none or the scatter is full.
 pub fn Growth.spread<E>(
   edit self,
   is_inside: fn([F64]) -> Bool fails E,
@@ -120,7 +133,7 @@ pub fn Growth.spread<E>(
 
   claim if fails Problem(problem) { (old @plan).has_cause_for(problem, spacing_at) }
 
-  while not @active.is_empty() {
+  while not @active.is_empty() and not @is_full() {
     id = @active.swap_remove(draws.choice(@active.size, check_random(random())))
     @surround(copy @index.points[id], is_inside, spacing_at, random)
   }
@@ -141,8 +154,8 @@ fn Growth.surround<E>(
   claim if fails Problem(problem) { (old @plan).has_cause_for(problem, spacing_at) }
 
   // The parent gets all of its attempts, and all of them again after each point that it adds.
-  claim if succeeds { draws.direction.calls.size >= @plan.attempts }
-  claim if succeeds {
+  claim if succeeds and not @is_full() { draws.direction.calls.size >= @plan.attempts }
+  claim if succeeds and not @is_full() {
     after Growth.try_add returned :added(_) { draws.direction.calls.size >= @plan.attempts }
   }
 
@@ -150,7 +163,7 @@ fn Growth.surround<E>(
   var heading = List.filled(@bounds.dimensions(), 0.0)
   var position = List.filled(@bounds.dimensions(), 0.0)
   var blockers = Blockers.new(), misses = 0
-  while misses < @plan.attempts {
+  while misses < @plan.attempts and not @is_full() {
     invariant draws.direction.calls.size >= misses
     invariant after Growth.try_add returned :added(_) { draws.direction.calls.size >= misses }
 
@@ -178,7 +191,7 @@ fn Growth.surround<E>(
           blockers.add(@index.points[id])
           break
         }
-        :outside => break
+        :outside | :full => break
       }
     }
   }
@@ -198,6 +211,7 @@ fn Growth.try_add<E>(
   claim if fails Problem(problem) { (old @plan).has_cause_for(problem, spacing_at) }
 
   // A position is only turned down for a reason.
+  claim if succeeds and result is :full { @is_full() }
   claim if succeeds and result is :outside {
     not (is_in_box(position, @plan.low, @plan.high) and is_inside(position))
   }
@@ -213,6 +227,7 @@ fn Growth.try_add<E>(
       and @active.has(id)
   }
 
+  if @is_full() { return :full }
   if not @bounds.contains(position) or not is_inside(position) { return :outside }
   spacing = @plan.check_spacing(position, spacing_at(position))
   if @index.find_crowding(position, spacing) is some(other) { return :crowded(other, spacing) }

@@ -96,3 +96,21 @@ test "a point's work doesn't grow with the scatter, though one axis is too coars
   plan = Plan { ..from_corner([1e19 + 2048.0, 60.0, 60.0]), low, placed: [low] }
   expect measure(plan, _ => 1.0).looks_per_search < 50.0
 }
+
+test "growth stops at its limit, even partway round a parent that has room for any number" {
+  limit = each(0, 1, 2, 500)
+  plan = from_corner([1e9, 1e9], 1e8)
+  var rng = random.new(1), drawn = 0
+  var growth = Growth.new(plan, _ => 1e8, limit)
+  growth.spread(
+    _ => true,
+    _ => 1.0,
+    () => {
+      drawn += 1
+      rng.float()
+    },
+  )
+
+  growth.try_start(_ => true, _ => 1.0, () => rng.float())
+  expect growth.is_full() and growth.index.points.size == 1 + limit and drawn <= 3 * limit
+}
