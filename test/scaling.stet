@@ -34,12 +34,13 @@ fn is_linear(name: Str, high: [F64], max_spacing: F64 = 1.0) -> Bool {
 
 // A box of 12 dimensions that's twice as long has twice the points, in about twice the time.
 fn doubles_in_12_dimensions() -> Bool {
-  thin = List.filled(11, 1.0)
+  short_box = List.filled(11, 1.0) + [160.0]
+  long_box = List.filled(11, 1.0) + [320.0]
 
   // Quadratic time would be only twice as slow, so this takes the best of five runs of each.
   var short_seconds = F64.infinity(), long_seconds = F64.infinity(), growth = 0.0
   for _ in 0..5 {
-    (short, long) = (fill(thin + [160.0], 1.0), fill(thin + [320.0], 1.0))
+    (short, long) = (fill(short_box, 1.0), fill(long_box, 1.0))
     growth = F64(long.0) / F64(short.0)
     short_seconds = min(short_seconds, short.1)
     long_seconds = min(long_seconds, long.1)
