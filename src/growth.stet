@@ -5,6 +5,7 @@ import ./draws
 import ./index { Index, is_clear_of }
 import ./plan { Plan, Problem, check_random }
 import ./space { Bounds, Point, is_in_box }
+import ./stretch { Stretch }
 
 // A try may land where the spacing is so large that its own parent is in the way. It then moves out
 // along its heading, since growth could otherwise never cross from a dense area to a sparse one.
@@ -13,20 +14,25 @@ import ./space { Bounds, Point, is_in_box }
 const tries_per_heading = 64
 
 // What came of trying a position. If it was crowded, this has the id of a point that's in the way,
-// and the spacing at the position.
-type Outcome = added(Size) | outside | crowded(Size, F64) | full
+// and the spacing at the position. It overflows if a stretched spacing would be infinite.
+type Outcome = added(Size) | outside | crowded(Size, F64) | overflows | full
 
 pub type Growth {
   pub readonly plan: Plan,
+  // Each point's spacing is the caller's, stretched by this.
+  pub readonly stretch: Stretch,
   // Growth stops once it has this many new points.
   pub readonly limit: Size?,
   bounds: Bounds,
   pub readonly index: Index,
   // The ids of the points that haven't yet been grown from.
   active: List<Size>,
+  // This is false if the stretch overflows a placed point's spacing, which leaves room for nothing.
+  is_finite: Bool,
 }
+  claim @is_finite == every point in @index.points { point.spacing.is_finite() }
+  claim @is_finite or @index.points.size == @plan.placed.size
   claim @plan.makes_sense()
-  claim every point in @index.points { @plan.min_spacing <= point.spacing <= @plan.max_spacing }
   claim identical(@bounds.low, @plan.low) and identical(@bounds.high, @plan.high)
   claim every point in @index.points { point.position.size == @plan.low.size }
 
@@ -51,16 +57,15 @@ pub fn Growth.new<E>(
   plan: Plan,
   spacing_at: fn([F64]) -> F64 fails E,
   limit: Size? = none,
+  stretch: Stretch = Stretch {},
 ) -> Growth fails Problem | E {
-  claim if succeeds { result.limit == limit }
+  claim if succeeds { result.limit == limit and identical(result.stretch, stretch) }
   claim if succeeds {
     identical(result.plan, plan) and result.index.points.size == plan.placed.size
   }
 
   claim if succeeds {
-    every point in result.index.points {
-      spacing_at(point.position) returns given and point.spacing == given
-    }
+    every point in result.index.points { has_its_spacing(point, plan, stretch, spacing_at) }
   }
 
   claim if fails Problem(problem) { plan.has_cause_for(problem, spacing_at) }
@@ -72,11 +77,13 @@ pub fn Growth.new<E>(
   for done, position in plan.placed {
     invariant index.points.size == done
 
-    index.add(Point { position, spacing: plan.check_spacing(position, spacing_at(position)) })
+    spacing = stretch.apply(plan.check_spacing(position, spacing_at(position)))
+    index.add(Point { position, spacing })
   }
 
   active = worth_growing(index.points, extent)
-  Growth { plan, limit, bounds, index, active }
+  is_finite = index.points.all(point => point.spacing.is_finite())
+  Growth { plan, stretch, limit, bounds, index, active, is_finite }
 }
 
 // Returns the ids of the placed points to grow from. It leaves out one that's well inside the
@@ -191,7 +198,7 @@ fn Growth.surround<E>(
           blockers.add(@index.points[id])
           break
         }
-        :outside | :full => break
+        :outside | :overflows | :full => break
       }
     }
   }
@@ -217,7 +224,13 @@ fn Growth.try_add<E>(
   }
 
   claim if succeeds and result is :crowded(id, _) {
-    id < @index.points.size and @index.points[id].crowds(position, spacing_at(position))
+    id < @index.points.size
+      and @index.points[id].crowds(position, @stretch.apply(spacing_at(position)))
+  }
+
+  claim if succeeds and result is :overflows {
+    not @stretch.apply(spacing_at(position)).is_finite()
+      or not every point in @index.points { point.spacing.is_finite() }
   }
 
   claim if succeeds and result is :added(id) {
@@ -229,7 +242,8 @@ fn Growth.try_add<E>(
 
   if @is_full() { return :full }
   if not @bounds.contains(position) or not is_inside(position) { return :outside }
-  spacing = @plan.check_spacing(position, spacing_at(position))
+  spacing = @stretch.apply(@plan.check_spacing(position, spacing_at(position)))
+  if not (@is_finite and spacing.is_finite()) { return :overflows }
   if @index.find_crowding(position, spacing) is some(other) { return :crowded(other, spacing) }
   id = @index.points.size
   @active.push(id)
@@ -244,8 +258,19 @@ pub spec fn Growth.agrees_with<E>(
   spacing_at: fn([F64]) -> F64 fails E,
 ) -> Bool {
   every id, point in @index.points {
-    spacing_at(point.position) returns given
-      and point.spacing == given
+    has_its_spacing(point, @plan, @stretch, spacing_at)
       and (id < @plan.placed.size or is_inside(point.position) returns true)
   }
+}
+
+// Whether the caller's spacing at the point is within the limits, and stretches to the point's own.
+spec fn has_its_spacing<E>(
+  point: Point,
+  plan: Plan,
+  stretch: Stretch,
+  spacing_at: fn([F64]) -> F64 fails E,
+) -> Bool {
+  spacing_at(point.position) returns given
+    and plan.min_spacing <= given <= plan.max_spacing
+    and identical(point.spacing, stretch.apply(given))
 }

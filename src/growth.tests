@@ -114,3 +114,19 @@ test "growth stops at its limit, even partway round a parent that has room for a
   growth.try_start(_ => true, _ => 1.0, () => rng.float())
   expect growth.is_full() and growth.index.points.size == 1 + limit and drawn <= 3 * limit
 }
+
+test "stretched spacings grow the same scatter as larger ones, and may pass the limits" {
+  var rng = random.new(1), same_rng = random.new(1)
+  var stretched = Growth.new(from_corner([30.0, 30.0]), _ => 1.0, stretch: Stretch { scale: 3.0 })
+  var larger = Growth.new(from_corner([30.0, 30.0], 3.0), _ => 3.0)
+  stretched.spread(_ => true, _ => 1.0, () => rng.float())
+  larger.spread(_ => true, _ => 3.0, () => same_rng.float())
+  expect stretched.index.points.size > 50 and stretched.index.points == larger.index.points
+}
+
+test "no point is added if its stretched spacing overflows, or a placed point's does" {
+  (placed_spacing, spacing) = each((1.0, 1e300), (1e300, 1.0))
+  plan = Plan { ..from_corner([1e308], 1e300), placed: [[-1e308]] }
+  var growth = Growth.new(plan, _ => placed_spacing, stretch: Stretch { scale: 1e9 })
+  expect growth.try_add([1e308], _ => true, _ => spacing) == :overflows
+}
