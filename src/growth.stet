@@ -15,7 +15,7 @@ const tries_per_heading = 64
 
 // What came of trying a position. If it was crowded, this has the id of a point that's in the way,
 // and the spacing at the position. It overflows if a stretched spacing would be infinite.
-type Outcome = added(Size) | outside | crowded(Size, F64) | overflows | full
+pub type Outcome = added(Size) | outside | crowded(Size, F64) | overflows | full
 
 pub type Growth {
   pub readonly plan: Plan,
@@ -205,7 +205,7 @@ fn Growth.surround<E>(
 }
 
 // Adds a point at this position if the rules allow it.
-fn Growth.try_add<E>(
+pub fn Growth.try_add<E>(
   edit self,
   position: [F64],
   is_inside: fn([F64]) -> Bool fails E,

@@ -1,0 +1,80 @@
+// One scatter in the search for a scale. It stops when it has the count, so it never costs more
+// than the answer does.
+
+import ./draws
+import ./growth { Growth }
+import ./plan { Plan, Problem, check_random }
+import ./space { Point }
+import ./stretch { Stretch }
+
+// This many starts leave out almost none of the region, and more would take memory without limit.
+const max_kept_starts = 1000
+
+// Positions in the region to grow from, in order, and how many random ones to try after those.
+pub data Starts { known: List<Point> = [], random: Size = 0 }
+
+// Draws the plan's random starts once for all rounds, so that no round can lose the region by bad
+// luck. If they aren't all needed for that, each round draws the rest for itself.
+pub fn Starts.find<E>(
+  plan: Plan,
+  is_inside: fn([F64]) -> Bool fails E,
+  spacing_at: fn([F64]) -> F64 fails E,
+  random: fn() -> F64 fails E,
+) -> Starts fails Problem | E {
+  claim if fails Problem(problem) { plan.has_cause_for(problem, spacing_at) }
+
+  bounds = plan.check()
+  var known = List<Point>(), untried = plan.start_attempts
+  var position = List.filled(bounds.dimensions(), 0.0)
+  while untried > 0 and known.size < max_kept_starts {
+    untried -= 1
+    draws.anywhere(edit position, bounds, () => check_random(random()))
+    if bounds.contains(position) and is_inside(position) {
+      known.push(Point { position, spacing: plan.check_spacing(position, spacing_at(position)) })
+    }
+  }
+
+  Starts { known: densest_first(known), random: untried }
+}
+
+// Orders points as starts. A sparse one that came first could shut out a whole dense area.
+pub fn densest_first(take points: List<Point>) -> List<Point> {
+  points.sort_by(point => point.spacing)
+  points
+}
+
+// The points in `base` are all put down before any is grown from, so growth only fills their gaps.
+// Like the starts, they're tested as any other position is, and their old spacings aren't used.
+pub data Round { stretch: Stretch = Stretch {}, base: List<Point> = [], starts: Starts = Starts {} }
+
+pub fn Round.run<E>(
+  self,
+  plan: Plan,
+  count: Size,
+  is_inside: fn([F64]) -> Bool fails E,
+  spacing_at: fn([F64]) -> F64 fails E,
+  random: fn() -> F64 fails E,
+) -> Growth fails Problem | E {
+  claim if succeeds {
+    identical(result.plan, plan) and identical(result.stretch, @stretch) and result.limit == count
+  }
+
+  claim if succeeds { result.agrees_with(is_inside, spacing_at) }
+  claim if fails Problem(problem) { plan.has_cause_for(problem, spacing_at) }
+
+  var growth = Growth.new(plan, spacing_at, count, @stretch)
+  for point in @base { _ = growth.try_add(point.position, is_inside, spacing_at) }
+  for point in @starts.known {
+    _ = growth.try_add(point.position, is_inside, spacing_at)
+    growth.spread(is_inside, spacing_at, random)
+  }
+
+  growth.spread(is_inside, spacing_at, random)
+  for _ in 0..@starts.random {
+    if growth.is_full() { break }
+    growth.try_start(is_inside, spacing_at, random)
+    growth.spread(is_inside, spacing_at, random)
+  }
+
+  growth
+}
