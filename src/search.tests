@@ -1,0 +1,84 @@
+// Runs the search against made-up regions, where a formula says how many points fit on each rung.
+
+import random
+
+data Ending { rung: Size, rounds: Int, points_made: Int }
+
+fn run(dimensions: Size, spacing: F64, count: Size, room_at: fn(Size) -> Int) -> Ending {
+  plan = Plan {
+    low: List.filled(dimensions, 0.0),
+    high: List.filled(dimensions, 1.0),
+    min_spacing: spacing,
+    max_spacing: spacing,
+  }
+
+  var search = Search.new(plan, count, Starts {}), points_made = 0
+  for rounds in 1..5000 {
+    found = min(room_at(search.rung), count)
+    points_made += found
+    is_over = if found == count {
+      search.is_topping_up() and search.rung <= top_rung
+    } else {
+      search.rung == 0
+    }
+
+    if is_over { return Ending { rung: search.rung, rounds, points_made } }
+
+    points = List.filled(found, Point { position: [], spacing })
+    if found == count { search.record_full(points) } else { search.record_short(points) }
+  }
+
+  panic("the search didn't end")
+}
+
+// A region that's wide on this many axes, and has room for 1,000 points down from the given rung.
+fn smooth_room(axes: Int, best: Int, rung: Int) -> Int {
+  (1000.5 * (F64(axes * (best - rung)) / F64(rungs_per_doubling)).exp2()).floor().to_int_clamped()
+}
+
+test "it ends on the highest rung with room, having made few points, in any shape" (seed: u32) {
+  var rng = random.new(seed)
+  dimensions = rng.between(1, 12)
+  axes = rng.between(1, dimensions)
+  best = rng.below(600)
+  ending =
+    run(dimensions, [1e-9, 1e-300][rng.below(2)], 1000, rung => smooth_room(axes, best, rung))
+  expect ending.rung == best and ending.rounds < 90 and ending.points_made < 10_000
+}
+
+test "it finds a rung where the room jumps" {
+  best = each(0..600)
+  fewer = each(0, 49)
+  ending = run(2, 1e-9, 50, rung => if rung <= best { 50 } else { fewer })
+  expect ending.rung == best and ending.rounds <= 25
+}
+
+test "it goes back up if a round was short by bad luck" {
+  var has_been_full = false
+  ending = run(2, 1e-9, 1000, rung => {
+    if rung < 300 { has_been_full = true }
+    if has_been_full { smooth_room(2, 500, rung) } else { 1 }
+  })
+
+  expect ending.rung == 500
+}
+
+test "a count that's far too large goes straight to scale 1" {
+  ending = run(2, 0.025, 1_000_000_000, rung => smooth_room(2, 0, rung))
+  expect ending.rung == 0 and ending.rounds == 3
+}
+
+test "a scale that's too large for a float comes down to the top rung" {
+  expect run(2, 1e-320, 1000, rung => smooth_room(2, top_rung + 500, rung)).rung == top_rung
+}
+
+test "it ends, whatever the rounds find" (rooms: List<u8>, last: u8) {
+  cycle = rooms + [last]
+  var done = 0
+  _ = run(3, 1e-9, 8, rung => {
+    done += 1
+
+    // No two points fit once the spacing is wider than the box.
+    if rung > 620 { 1 } else { Int(cycle[done % cycle.size]) % 12 }
+  })
+}
