@@ -9,7 +9,10 @@ pub module
 
 import ./src/growth { Growth }
 import ./src/plan as plans
+import ./src/round { Starts }
+import ./src/search { Search }
 import ./src/space
+import ./src/stretch { Stretch }
 
 pub type Plan = plans.Plan
 pub type Problem = plans.Problem
@@ -83,6 +86,41 @@ pub fn scatter<E>(
   }
 
   growth.into_points()
+}
+
+// Each point's spacing is the scale times what the spacing function gives there.
+pub data Scaled { points: List<Point>, scale: F64 }
+
+// Like `scatter`, but returns exactly `count` new points. It spreads them over the region by
+// stretching every spacing alike, nearly as far as the count allows. So `spacing_at` gives the
+// least spacing that you accept, and the proportions between dense and sparse.
+//
+// It fails with `too_few_points` if it can't fit them in even at scale 1.
+pub fn scatter_exactly<E>(
+  plan: Plan,
+  count: Size,
+  is_inside: fn([F64]) -> Bool fails E,
+  spacing_at: fn([F64]) -> F64 fails E,
+  random: fn() -> F64 fails E,
+) -> Scaled fails Problem | E uses nothing {
+  starts = if count == 0 { Starts {} } else { Starts.find(plan, is_inside, spacing_at, random) }
+  var search = Search.new(plan, count, starts)
+  loop {
+    growth = search.next_round().run(plan, count, is_inside, spacing_at, random)
+    stretch = growth.stretch
+    if growth.is_full() and search.is_topping_up() and stretch.doublings == 0 {
+      return Scaled { points: growth.into_points(), scale: stretch.scale }
+    }
+
+    found = growth.into_new_points()
+    if found.size == count {
+      search.record_full(found)
+    } else if stretch == Stretch {} {
+      fail Problem.too_few_points(count, found.size)
+    } else {
+      search.record_short(found)
+    }
+  }
 }
 
 spec fn are_apart(a: Point, b: Point) -> Bool {

@@ -108,6 +108,11 @@ pub fn Growth.is_full(self) -> Bool {
 
 pub fn Growth.into_points(take self) -> List<Point> { @index.into_points() }
 
+pub fn Growth.into_new_points(take self) -> List<Point> {
+  var points = @index.into_points()
+  points.split_off(@plan.placed.size)
+}
+
 // Tries to add a point at a random position in the box.
 pub fn Growth.try_start<E>(
   edit self,

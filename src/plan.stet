@@ -26,6 +26,8 @@ pub type Problem =
   | bad_placed_point(Size)
   | spacing_outside_limits(List<F64>, F64)
   | bad_random_number(F64)
+  // The count that was asked for, and how many new points were found at scale 1.
+  | too_few_points(Size, Size)
 
 Problem is Shown {
   fn text(self) -> Text {
@@ -37,6 +39,8 @@ Problem is Shown {
       :spacing_outside_limits(position, spacing) =>
         "the spacing at {position} is {spacing}, which is outside the stated limits"
       :bad_random_number(number) => "the random number {number} isn't at least 0 and less than 1"
+      :too_few_points(asked, found) =>
+        "found only {found} of the {asked} new points asked for, even at scale 1"
     }
   }
 }
@@ -44,7 +48,7 @@ Problem is Shown {
 // Returns the plan's box, if the plan makes sense.
 internal fn Plan.check(self) -> Bounds fails Problem {
   claim succeeds == @makes_sense()
-  claim never fails :spacing_outside_limits(_, _) | :bad_random_number(_)
+  claim never fails :spacing_outside_limits(_, _) | :bad_random_number(_) | :too_few_points(_, _)
   claim if succeeds {
     identical(result.low, @low) and identical(result.high, @high)
   }
@@ -103,5 +107,6 @@ pub spec fn Plan.has_cause_for<E>(
       and identical(given, spacing)
       and not @min_spacing <= spacing <= @max_spacing
     :bad_random_number(number) => not 0.0 <= number < 1.0
+    :too_few_points(_, _) => false
   }
 }

@@ -1,5 +1,5 @@
 import random
-import /poisson { Plan, Point, scatter }
+import /poisson { Plan, Point, Scaled, scatter, scatter_exactly }
 
 pub fn cube(dimensions: Size, side: F64, min_spacing: F64 = 1.0, max_spacing: F64 = 1.0) -> Plan {
   low = List.filled(dimensions, 0.0)
@@ -39,4 +39,25 @@ pub fn expect_rules(
 
 pub fn has_point_near(points: [Point], position: [F64], limit: F64) -> Bool {
   points.any(point => distance(point.position, position) < limit)
+}
+
+// Scatters an exact count, and checks the rules that always hold of that.
+pub fn checked_exactly(
+  plan: Plan,
+  count: Size,
+  seed: Int,
+  is_inside: fn([F64]) -> Bool,
+  spacing_at: fn([F64]) -> F64,
+) -> Scaled {
+  var rng = random.new(seed)
+  scaled = scatter_exactly(plan, count, is_inside, spacing_at, () => rng.float())
+  expect scaled.points.size == plan.placed.size + count and 1.0 <= scaled.scale < F64.infinity()
+  expect scaled.points.all(point => point.spacing.is_finite())
+  expect_rules(plan, scaled.points, is_inside, at => scaled.scale * spacing_at(at))
+  scaled
+}
+
+// The same for the whole box, at the plan's least spacing.
+pub fn fill_exactly(plan: Plan, count: Size, seed: Int = 1) -> Scaled {
+  checked_exactly(plan, count, seed, _ => true, _ => plan.min_spacing)
 }
