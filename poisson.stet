@@ -103,23 +103,23 @@ pub fn scatter_exactly<E>(
   spacing_at: fn([F64]) -> F64 fails E,
   random: fn() -> F64 fails E,
 ) -> Scaled fails Problem | E uses nothing {
-  starts = if count == 0 { Starts {} } else { Starts.find(plan, is_inside, spacing_at, random) }
-  var search = Search.new(plan, count, starts)
+  if count == 0 {
+    return Scaled { points: Growth.new(plan, spacing_at).into_points(), scale: 1.0 }
+  }
+
+  var search = Search.new(plan, count, Starts.find(plan, is_inside, spacing_at, random))
   loop {
-    growth = search.next_round().run(plan, count, is_inside, spacing_at, random)
-    stretch = growth.stretch
-    if growth.is_full() and search.is_topping_up() and stretch.doublings == 0 {
-      return Scaled { points: growth.into_points(), scale: stretch.scale }
+    growth = search.next_round().run(plan, is_inside, spacing_at, random)
+    (found, stretch) = (growth.new_count(), growth.stretch)
+    if search.is_finishing() {
+      if found == count and stretch.doublings == 0 {
+        return Scaled { points: growth.into_points(), scale: stretch.scale }
+      }
+    } else if found < count and stretch == Stretch {} {
+      fail Problem.too_few_points(count, found)
     }
 
-    found = growth.into_new_points()
-    if found.size == count {
-      search.record_full(found)
-    } else if stretch == Stretch {} {
-      fail Problem.too_few_points(count, found.size)
-    } else {
-      search.record_short(found)
-    }
+    search.record(growth.into_new_points())
   }
 }
 

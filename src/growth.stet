@@ -102,9 +102,9 @@ fn worth_growing(placed: [Point], extent: Bounds) -> List<Size> {
   ids
 }
 
-pub fn Growth.is_full(self) -> Bool {
-  @limit is some(limit) and @index.points.size - @plan.placed.size == limit
-}
+pub fn Growth.new_count(self) -> Size { @index.points.size - @plan.placed.size }
+
+pub fn Growth.is_full(self) -> Bool { @limit is some(limit) and @new_count() == limit }
 
 pub fn Growth.into_points(take self) -> List<Point> { @index.into_points() }
 

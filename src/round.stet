@@ -1,5 +1,5 @@
-// One scatter in the search for a scale. It stops when it has the count, so it never costs more
-// than the answer does.
+// One scatter in the search for a scale. It stops at a limit on its new points, so it never costs
+// much more than the answer does.
 
 import ./draws
 import ./growth { Growth }
@@ -45,24 +45,28 @@ pub fn densest_first(take points: List<Point>) -> List<Point> {
 
 // The points in `base` are all put down before any is grown from, so growth only fills their gaps.
 // Like the starts, they're tested as any other position is, and their old spacings aren't used.
-pub data Round { stretch: Stretch = Stretch {}, base: List<Point> = [], starts: Starts = Starts {} }
+pub data Round {
+  limit: Size,
+  stretch: Stretch = Stretch {},
+  base: List<Point> = [],
+  starts: Starts = Starts {},
+}
 
 pub fn Round.run<E>(
   self,
   plan: Plan,
-  count: Size,
   is_inside: fn([F64]) -> Bool fails E,
   spacing_at: fn([F64]) -> F64 fails E,
   random: fn() -> F64 fails E,
 ) -> Growth fails Problem | E {
   claim if succeeds {
-    identical(result.plan, plan) and identical(result.stretch, @stretch) and result.limit == count
+    identical(result.plan, plan) and identical(result.stretch, @stretch) and result.limit == @limit
   }
 
   claim if succeeds { result.agrees_with(is_inside, spacing_at) }
   claim if fails Problem(problem) { plan.has_cause_for(problem, spacing_at) }
 
-  var growth = Growth.new(plan, spacing_at, count, @stretch)
+  var growth = Growth.new(plan, spacing_at, @limit, @stretch)
   for point in @base { _ = growth.try_add(point.position, is_inside, spacing_at) }
   for point in @starts.known {
     _ = growth.try_add(point.position, is_inside, spacing_at)

@@ -3,7 +3,10 @@
 // A round that stops at the count is full, and its points may be bunched where it began. One that
 // comes up short has run to its end, so it covers the region. The search therefore looks for a rung
 // that's just short, and tops that round up: it keeps all of its points, and fills the gaps that
-// open one rung lower. The first top-up that's full is the answer.
+// open one rung lower. If that's full, it's the answer.
+//
+// A top-up can hold fewer points than a fresh scatter does. So if it's short, its rung is redone
+// afresh and to the end, and any surplus is thinned out.
 //
 // This only proposes rounds, so no mistake here can break the rules that growth keeps.
 
@@ -18,6 +21,10 @@ const max_stride = 16 * rungs_per_doubling
 // The new points of a finished round.
 data Found { rung: Size, points: List<Point> = [] }
 
+// What a round is for. One that finishes has a base, and is the answer if it's full. One that's
+// redone has a limit that lets it run past the count.
+type Purpose = probe | finish(List<Point>) | redo(Size)
+
 pub type Search {
   count: Size,
   dimensions: Size,
@@ -25,17 +32,17 @@ pub type Search {
   // Steps at a large scale cross gaps that the answer's wouldn't. With random starts off, that
   // mustn't lead to a part of the region that's cut off from the placed points.
   may_cross_gaps: Bool,
-  // The next round's rung, and its base if it's a top-up.
+  // The next round.
   rung: Size,
-  base: List<Point>? = none,
-  // The latest round of each kind.
+  purpose: Purpose,
+  // The latest fresh round that was short, and the highest that was full.
   short: Found,
   full: Found? = none,
 }
 
 pub fn Search.new(plan: Plan, count: Size, take starts: Starts) -> Search {
-  // One point alone, or no new point, sets no bound on the scale, and can't be bunched.
-  is_unbounded = count == 0 or (count == 1 and plan.placed.is_empty())
+  // One point alone sets no bound on the scale, and can't be bunched.
+  is_unbounded = count == 1 and plan.placed.is_empty()
   least_spacing = starts.known.first()?.spacing else plan.min_spacing
   rung = if is_unbounded { 0 } else { rung_that_spans(plan, least_spacing) }
   Search {
@@ -44,7 +51,7 @@ pub fn Search.new(plan: Plan, count: Size, take starts: Starts) -> Search {
     starts,
     may_cross_gaps: plan.start_attempts > 0,
     rung,
-    base: if is_unbounded { List<Point>() } else { none },
+    purpose: if is_unbounded { :finish([]) } else { :probe },
     short: Found { rung },
   }
 }
@@ -61,27 +68,61 @@ pub fn Search.next_round(self) -> Round {
   var known = List<Point>()
   if @full is some(full) { known.extend(full.points) }
   known.extend(@starts.known)
-  if @may_cross_gaps and @base is none { known.extend(@short.points) }
+  if @may_cross_gaps { known.extend(@short.points) }
   Round {
+    limit: if @purpose is :redo(limit) { limit } else { @count },
     stretch: Stretch.at(@rung),
-    base: @base else [],
+    base: if @purpose is :finish(base) { base } else { [] },
     starts: Starts { known, random: @starts.random },
   }
 }
 
-pub fn Search.is_topping_up(self) -> Bool { @base is not none }
+pub fn Search.is_finishing(self) -> Bool { @purpose is :finish(_) }
 
-// Moves down after a round that came up short, which mustn't have been on rung 0.
-pub fn Search.record_short(edit self, take points: List<Point>) {
-  // Rung 0 is only reached by a top-up, since nothing else there could be the answer.
-  floor = @full?.rung else 0
-  var next = @rung - @stride(points.size)
-  if @full is not none and next < floor { next = (@rung + floor) / 2 }
-  next = min(max(next, floor + 1), @rung - 1)
+// Moves on from a round that found these new points, and was neither the answer nor a fresh round
+// that came up short on rung 0.
+pub fn Search.record(edit self, take points: List<Point>) {
+  is_short = points.size < @count
+  match @purpose {
+    :finish(_) if is_short => @purpose = :redo(max(@count, 2 * (points.size + 1)))
+    :finish(_) => {
+      // The points are right, but no float is as large as their scale. They fit a smaller one too.
+      @purpose = :finish(points)
+      @rung = top_rung
+    }
+    :probe | :redo(_) if is_short => @move_down(points)
+    // Reaching the limit means that there's room which the top-up missed, and the search goes back
+    // up. It only does that once from a rung, so that it ends.
+    :redo(limit) if points.size < limit or @rung < @lowest_open_rung() =>
+      @purpose = :finish(thinned(points, @count))
+    :probe | :redo(_) => @move_up(points)
+  }
+}
 
-  @base = if next == @rung - 1 { points } else { none }
+// The lowest rung that's above every full round.
+fn Search.lowest_open_rung(self) -> Size {
+  if @full is some(full) { full.rung + 1 } else { 0 }
+}
+
+// Drops points at even intervals, so that dense and sparse keep their proportions.
+fn thinned(take points: List<Point>, count: Size) -> List<Point> {
+  sorted = densest_first(points)
+  List.filled_by(count, i => sorted[(i + 1) * sorted.size / count - 1])
+}
+
+fn Search.move_down(edit self, take points: List<Point>) {
+  lowest = @lowest_open_rung()
+  guess = @rung - @stride(points.size)
+  is_far_too_low = @full is some(full) and guess < full.rung
+  next = max(lowest, if is_far_too_low { (@rung + lowest) / 2 } else { guess })
   @short = Found { rung: @rung, points }
-  @rung = next
+  if next < @rung {
+    @rung = next
+    @purpose = :probe
+  } else {
+    @rung -= 1
+    @purpose = :finish(@short.points)
+  }
 }
 
 // Estimates how many rungs lower a round would still be short, given that this one found so many.
@@ -102,16 +143,9 @@ fn rungs_between(from: Size, to: Size) -> F64 {
   (F64(to + 1) / F64(from + 1)).log2() * F64(rungs_per_doubling)
 }
 
-// Moves on after a round that was full, but isn't the answer.
-pub fn Search.record_full(edit self, take points: List<Point>) {
-  if @is_topping_up() {
-    // The points are right, but no float is as large as their scale. They fit a smaller one too.
-    @base = points
-    @rung = top_rung
-    return
-  }
-
+fn Search.move_up(edit self, take points: List<Point>) {
   @full = Found { rung: @rung, points: densest_first(points) }
+  @purpose = :probe
 
   // With no rung left in between, the short round may have been unlucky, so it's tried again. If
   // it was, each move up is twice the last.

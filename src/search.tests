@@ -14,18 +14,19 @@ fn run(dimensions: Size, spacing: F64, count: Size, room_at: fn(Size) -> Int) ->
 
   var search = Search.new(plan, count, Starts {}), points_made = 0
   for rounds in 1..5000 {
-    found = min(room_at(search.rung), count)
+    // A base always fits, since it came from the same rung or a higher one.
+    next = search.next_round()
+    found = min(max(room_at(search.rung), next.base.size), next.limit)
     points_made += found
-    is_over = if found == count {
-      search.is_topping_up() and search.rung <= top_rung
+    is_over = if search.is_finishing() {
+      found == count and search.rung <= top_rung
     } else {
-      search.rung == 0
+      found < count and search.rung == 0
     }
 
     if is_over { return Ending { rung: search.rung, rounds, points_made } }
 
-    points = List.filled(found, Point { position: [], spacing })
-    if found == count { search.record_full(points) } else { search.record_short(points) }
+    search.record(List.filled(found, Point { position: [], spacing }))
   }
 
   panic("the search didn't end")
@@ -65,7 +66,7 @@ test "it goes back up if a round was short by bad luck" {
 
 test "a count that's far too large goes straight to scale 1" {
   ending = run(2, 0.025, 1_000_000_000, rung => smooth_room(2, 0, rung))
-  expect ending.rung == 0 and ending.rounds == 3
+  expect ending.rung == 0 and ending.rounds == 2
 }
 
 test "a scale that's too large for a float comes down to the top rung" {
@@ -81,4 +82,15 @@ test "it ends, whatever the rounds find" (rooms: List<u8>, last: u8) {
     // No two points fit once the spacing is wider than the box.
     if rung > 620 { 1 } else { Int(cycle[done % cycle.size]) % 12 }
   })
+}
+
+test "thinning takes from dense and sparse alike" {
+  points = List.filled_by(120, i => Point {
+    position: [F64(i)],
+    spacing: if i % 6 == 5 { 2.0 } else { 1.0 },
+  })
+
+  kept = thinned(points, 90)
+  expect Set.of(kept.map(point => point.position[0].bits())).size == 90
+  expect kept.count(point => point.spacing == 2.0) == 15
 }
