@@ -104,10 +104,11 @@ fn Search.lowest_open_rung(self) -> Size {
   if @full is some(full) { full.rung + 1 } else { 0 }
 }
 
-// Drops points at even intervals, so that dense and sparse keep their proportions.
+// Drops points at even intervals, so that dense and sparse keep their proportions. The sparsest are
+// the last to go, since one of those may be all that covers much of the region.
 fn thinned(take points: List<Point>, count: Size) -> List<Point> {
   sorted = densest_first(points)
-  List.filled_by(count, i => sorted[(i + 1) * sorted.size / count - 1])
+  List.filled_by(count, i => sorted[sorted.size - 1 - i * sorted.size / count])
 }
 
 fn Search.move_down(edit self, take points: List<Point>) {

@@ -94,3 +94,12 @@ test "thinning takes from dense and sparse alike" {
   expect Set.of(kept.map(point => point.position[0].bits())).size == 90
   expect kept.count(point => point.spacing == 2.0) == 15
 }
+
+test "thinning spares a few sparse points among many dense ones" {
+  points = List.filled_by(each(50..=60), i => Point {
+    position: [],
+    spacing: if i < 5 { 9.0 } else { 1.0 },
+  })
+
+  expect thinned(points, 50).count(point => point.spacing == 9.0) == 5
+}
