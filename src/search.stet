@@ -12,7 +12,7 @@
 
 import ./plan { Plan }
 import ./round { Round, Starts, densest_first }
-import ./space { Bounds, Point }
+import ./space { Point }
 import ./stretch { Stretch, rungs_per_doubling, top_rung }
 
 // A longer stride would cross empty rungs sooner, but take more full rounds to come back from.
@@ -27,6 +27,7 @@ type Purpose = probe | finish(List<Point>) | redo(Size)
 
 pub type Search {
   count: Size,
+  placed_count: Size,
   dimensions: Size,
   starts: Starts,
   // Steps at a large scale cross gaps that the answer's wouldn't. With random starts off, that
@@ -47,6 +48,7 @@ pub fn Search.new(plan: Plan, count: Size, take starts: Starts) -> Search {
   rung = if is_unbounded { 0 } else { rung_that_spans(plan, least_spacing) }
   Search {
     count,
+    placed_count: plan.placed.size,
     dimensions: plan.low.size,
     starts,
     may_cross_gaps: plan.start_attempts > 0,
@@ -58,9 +60,10 @@ pub fn Search.new(plan: Plan, count: Size, take starts: Starts) -> Search {
 
 // Returns a rung that stretches this spacing right across the box.
 fn rung_that_spans(plan: Plan, spacing: F64) -> Size {
-  bounds = Bounds { low: plan.low, high: plan.high }
-  diagonal = bounds.width(bounds.widest_axis()).log2() + F64(bounds.dimensions()).log2() / 2.0
-  ((diagonal - spacing.log2()) * F64(rungs_per_doubling)).ceil().to_int_clamped(1)
+  var diagonal = 0.0
+  for axis, low in plan.low { diagonal = diagonal.hypot(plan.high[axis] - low) }
+  doublings = min(diagonal, F64.max_value()).log2() - spacing.log2()
+  (doublings * F64(rungs_per_doubling)).ceil().to_int_clamped(1)
 }
 
 // What earlier rounds reached is used as starts, so growth that dies by chance begins again.
@@ -128,14 +131,15 @@ fn Search.move_down(edit self, take points: List<Point>) {
 
 // Estimates how many rungs lower a round would still be short, given that this one found so many.
 fn Search.stride(self, found: Size) -> Size {
-  lacking = rungs_between(found, @count)
-  last_stride = F64(@short.rung - @rung)
-  last_gain = rungs_between(@short.points.size, found)
+  // The count rises fastest in a region that's wide on every axis.
+  if_wide = rungs_between(found, @count) / F64(@dimensions)
 
-  // The count rises fastest in a region that's wide on every axis. In a thin or a small one, go by
-  // how it rose last time, but at most twice as far.
-  if_wide = lacking / F64(@dimensions)
-  by_trend = last_stride * if lacking < 2.0 * last_gain { lacking / last_gain } else { 2.0 }
+  // In a thin or a small one, go by how it rose last time, but at most twice as far. That only aims
+  // to double the points, since a thin region may turn wide, where each point costs far more.
+  wanted = rungs_between(found, min(@count, 2 * found + 1 + @placed_count))
+  last_gain = rungs_between(@short.points.size, found)
+  last_stride = F64(@short.rung - @rung)
+  by_trend = last_stride * if wanted < 2.0 * last_gain { wanted / last_gain } else { 2.0 }
   max(if_wide, by_trend).floor().to_int_clamped(0, max_stride)
 }
 
