@@ -2,7 +2,7 @@
 
 import math
 import random
-import ./helpers { checked_exactly, cube, fill_exactly }
+import ./helpers { checked_exactly, cube, expect_rules, fill_exactly }
 import /poisson { Plan, Point, Problem, Scaled, scatter_exactly }
 
 test "100 points in a unit square are well apart, however small the spacing" {
@@ -154,4 +154,52 @@ test "a region that's hard to hit is only missed if the region test never said y
   }
 
   expect successes > 20
+}
+
+fn is_off_the_stripes(at: [F64]) -> Bool { math.sum(at).floor_mod(3.0) < 2.0 }
+
+fn wavy_spacing(at: [F64]) -> F64 { 1.0 + 2.0 * (at[0] * 0.7).sin().abs() }
+
+test "any plan gets its count by the rules, or is told that fewer were found" (seed: u32) {
+  var rng = random.new(seed)
+  high = List.filled_by(rng.between(1, 4), _ => [0.0, 0.5, 8.0, 40.0, 1e6][rng.below(5)])
+  plan = Plan {
+    ..cube(high.size, 0.0, 1.0, 3.0),
+    high,
+    placed: List.filled_by(rng.below(4), _ => high.map(side => side * (1.4 * rng.float() - 0.2))),
+    attempts: [0, 2, 30][rng.below(3)],
+    start_attempts: [0, 1, 50, 1600][rng.below(4)],
+  }
+
+  count = rng.below(40)
+  _ = checked_exactly(plan, count, seed, is_off_the_stripes, wavy_spacing) catch problem {
+    expect problem is :too_few_points(asked, found) and found < asked == count
+  }
+}
+
+type Eighth = Int where 0 <= it < 8
+
+test "it ends on numbers that are far from random" (numbers: List<Eighth>, last: Eighth) {
+  plan = Plan { ..cube(2, 60.0, 1.0, 3.0), start_attempts: 20 }
+  cycle = numbers + [last]
+  var drawn = 0
+  scaled = scatter_exactly(plan, 20, is_off_the_stripes, wavy_spacing, () => {
+    drawn += 1
+    F64(cycle[drawn % cycle.size]) / 8.0
+  }) catch :too_few_points(_, _) {
+    return
+  }
+
+  expect scaled.points.size == 20
+  expect_rules(plan, scaled.points, is_off_the_stripes, at => scaled.scale * wavy_spacing(at))
+}
+
+const extremes = [0.0, 5e-324, 1e-160, 1.0, 1e160, 8e307, F64.max_value()]
+
+test "spacings stay finite at the ends of the floats' range" {
+  side = extremes[each(0..extremes.size)]
+  spacing = extremes[each(1..extremes.size)]
+  placed: List<List<F64>> = each([], [[F64.min_value(), F64.min_value()]])
+  plan = Plan { ..cube(2, side, spacing, spacing), placed, start_attempts: 5 }
+  _ = fill_exactly(plan, each(1, 2, 9)) catch :too_few_points(_, _) { expect side / spacing < 3.0 }
 }

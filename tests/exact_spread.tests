@@ -37,6 +37,25 @@ fn expect_spread(plan: Plan, is_inside: fn([F64]) -> Bool, spacing_at: fn([F64])
   expect total <= 20 * 50
 }
 
+test "points spread over a box of any shape" {
+  high: List<F64> = each([1.0], [1.0, 1.0], [9.0, 1.0, 2.0], [1.0, 1e-3, 0.0], List.filled(8, 1.0))
+  expect_spread(Plan { ..cube(high.size, 0.0, 1e-9), high }, _ => true, _ => 1e-9)
+}
+
+test "points spread round a ring, from random starts or a placed point" {
+  plan = Plan { ..cube(2, 1.0, 1e-9), placed: [[0.1, 0.5]], start_attempts: each(0, 1000) }
+  expect_spread(plan, at => 0.15 < distance(at, [0.5, 0.5]) < 0.5, _ => 1e-9)
+}
+
+test "points spread over both sides of a jump in spacing" {
+  expect_spread(cube(2, 1.0, 1e-6), _ => true, at => if at[0] < 0.5 { 1e-6 } else { 5e-6 })
+}
+
+test "limits that are far wider than the spacings make no difference" {
+  plan = Plan { ..cube(2, 1.0, 5e-324, F64.max_value()), placed: [[0.5, 0.5]] }
+  expect_spread(Plan { ..plan, start_attempts: each(0, 1000) }, _ => true, _ => 1e-3)
+}
+
 test "points spread along a steep slope of spacings" {
   expect_spread(cube(1, 1.0, 1e-6, 1.0), _ => true, at => 1e-6 + at[0] * 2e-4)
 }
@@ -46,4 +65,62 @@ test "a count that ordinary scatters only just reach is met" {
   count = fill(plan).size * 994 / 1000
   var rng = random.new(each(2, 3))
   expect scatter_exactly(plan, count, _ => true, _ => 1.0, () => rng.float()).points.size == count
+}
+
+test "points spread even if no finite scale can stretch the spacing that far" {
+  (side, spacing) = each((1.0, 5e-324), (1e300, 1e-300), (1e308, 5e-324))
+  plan = cube(2, side, spacing, spacing)
+  scaled = fill_exactly(plan, 100)
+  as_if_stretched = scaled.points.map(point => Point { ..point, spacing: 0.072 * side })
+  expect scaled.scale > 0.9 * F64.max_value()
+  expect covered_share(plan, as_if_stretched, _ => true) >= 0.95
+}
+
+test "every island that a start lands in gets its share, though most starts miss" {
+  for seed in 1..=100 {
+    var was_hit = [false; 3]
+    scaled = checked_exactly(
+      Plan { ..cube(1, 300.0, 1e-9), start_attempts: 100 },
+      60,
+      seed,
+      at => {
+        is_land = at[0].floor_mod(100.0) > 99.0
+        if is_land { was_hit[(at[0] / 100.0).floor().to_int_clamped()] = true }
+        is_land
+      },
+      _ => 1e-9,
+    ) catch problem {
+      expect problem == :too_few_points(60, 0) and not was_hit.has(true)
+      continue
+    }
+
+    share = 60 / was_hit.count(is_hit => is_hit)
+    for island, is_hit in was_hit {
+      count = scaled.points.count(point => (point.position[0] / 100.0).floor() == F64(island))
+      if is_hit { expect (count - share).abs() <= 4 }
+    }
+  }
+}
+
+test "with no random starts, only an island with a placed point is filled" {
+  // The gap is wider than a step at the answer's scale, but not than one in the early rounds.
+  plan = Plan { ..cube(2, 30.0, 1e-9), placed: [[2.0, 2.0]], start_attempts: 0 }
+  scaled = checked_exactly(plan, 50, each(1..=20), at => at[0] < 10.0 or at[0] > 18.0, _ => 1e-9)
+  expect scaled.points.all(point => point.position[0] < 10.0)
+  expect covered_share(plan, scaled.points, at => at[0] < 10.0) >= 0.95
+}
+
+test "a sparse start doesn't shut out a dense area" {
+  // At any scale, one point in the east would leave no room for another.
+  scaled = checked_exactly(
+    cube(2, 100.0, 1.0, 200.0),
+    100,
+    each(1..=20),
+    _ => true,
+    at => {
+      if at[0] < 50.0 { 1.0 } else { 200.0 }
+    },
+  )
+
+  expect scaled.scale > 5.0
 }
