@@ -9,7 +9,7 @@ pub module
 
 import ./src/growth { Growth }
 import ./src/plan as plans
-import ./src/round { Starts }
+import ./src/round { Round, Starts }
 import ./src/search { Search }
 import ./src/space
 import ./src/stretch { Stretch }
@@ -103,6 +103,66 @@ pub fn scatter_exactly<E>(
   spacing_at: fn([F64]) -> F64 fails E,
   random: fn() -> F64 fails E,
 ) -> Scaled fails Problem | E uses nothing {
+  claim if succeeds {
+    result.points.size == plan.placed.size + count
+      and every i, position in plan.placed { identical(result.points[i].position, position) }
+  }
+
+  claim if succeeds {
+    every i in plan.placed.size..result.points.size {
+      space.is_in_box(result.points[i].position, plan.low, plan.high)
+    }
+  }
+
+  claim if succeeds {
+    every i in plan.placed.size..result.points.size {
+      every j in 0..i { are_apart(result.points[j], result.points[i]) }
+    }
+  }
+
+  claim if succeeds {
+    every i in plan.placed.size..result.points.size {
+      is_inside(result.points[i].position) returns true
+    }
+  }
+
+  claim if succeeds {
+    1.0 <= result.scale <= F64.max_value() and (count > 0 or result.scale == 1.0)
+  }
+
+  claim if succeeds {
+    every point in result.points {
+      spacing_at(point.position) returns given
+        and plan.min_spacing <= given <= plan.max_spacing
+        and identical(point.spacing, result.scale * given)
+    }
+  }
+
+  // Rounding and overflow never leave a point with less room than was asked for, or with no limit.
+  claim if succeeds {
+    every point in result.points {
+      spacing_at(point.position) returns given and given <= point.spacing
+    }
+  }
+
+  claim if succeeds {
+    every point in result.points { point.spacing.is_finite() }
+  }
+
+  claim if succeeds { plan.makes_sense() }
+  claim if fails Problem(problem) {
+    problem is :too_few_points(_, _) or plan.has_cause_for(problem, spacing_at)
+  }
+
+  // It only reports too few if a scatter at scale 1 has just run to its end with that many.
+  claim if fails Problem.too_few_points(asked, found) {
+    found < asked == count
+      and last Round.run returned growth
+      and growth.stretch == Stretch {}
+      and not growth.is_full()
+      and growth.new_count() == found
+  }
+
   if count == 0 {
     return Scaled { points: Growth.new(plan, spacing_at).into_points(), scale: 1.0 }
   }

@@ -1,7 +1,7 @@
 // The claims of a function that takes functions are proved for those that something passes it. This
 // passes any that a program could store, which may fail. The package's users can't import it.
 
-import ./poisson { Plan, Point, Problem, scatter }
+import ./poisson { Plan, Point, Problem, Scaled, scatter, scatter_exactly }
 import ./src/space { is_in_box }
 
 pub data Stop { reason: Int }
@@ -27,6 +27,32 @@ pub fn scatter_for(caller: Caller, plan: Plan, edit state: List<Int>) -> List<Po
 
   scatter(
     plan,
+    at => ask_region(caller, at),
+    at => ask_spacing(caller, at),
+    () => ask_random(caller, edit state),
+  )
+}
+
+// The same holds for an exact count.
+pub fn scatter_exactly_for(
+  caller: Caller,
+  plan: Plan,
+  count: Size,
+  edit state: List<Int>,
+) -> Scaled {
+  claim before ask_region(_, at) { is_in_box(at, plan.low, plan.high) }
+  claim before ask_spacing(_, at) {
+    (any position in plan.placed { identical(position, at) })
+      or (is_in_box(at, plan.low, plan.high) and caller.is_inside(at) returns true)
+  }
+
+  claim if fails Problem.bad_random_number(number) {
+    last ask_random(_, _) returned drawn and identical(drawn, number)
+  }
+
+  scatter_exactly(
+    plan,
+    count,
     at => ask_region(caller, at),
     at => ask_spacing(caller, at),
     () => ask_random(caller, edit state),

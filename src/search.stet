@@ -73,7 +73,7 @@ pub fn Search.next_round(self) -> Round {
   known.extend(@starts.known)
   if @may_cross_gaps { known.extend(@short.points) }
   Round {
-    limit: if @purpose is :redo(limit) { limit } else { @count },
+    limit: if @purpose is :redo(limit) { max(limit, @count) } else { @count },
     stretch: Stretch.at(@rung),
     base: if @purpose is :finish(base) { base } else { [] },
     starts: Starts { known, random: @starts.random },
@@ -87,7 +87,7 @@ pub fn Search.is_finishing(self) -> Bool { @purpose is :finish(_) }
 pub fn Search.record(edit self, take points: List<Point>) {
   is_short = points.size < @count
   match @purpose {
-    :finish(_) if is_short => @purpose = :redo(max(@count, 2 * (points.size + 1)))
+    :finish(_) if is_short => @purpose = :redo(2 * (points.size + 1))
     :finish(_) => {
       // The points are right, but no float is as large as their scale. They fit a smaller one too.
       @purpose = :finish(points)

@@ -20,5 +20,8 @@ pub fn Stretch.at(rung: Size) -> Stretch {
 
 // Returns the stretched spacing, which may be infinite.
 pub fn Stretch.apply(self, spacing: F64) -> F64 {
+  claim if spacing > 0.0 and @doublings == 0 { result >= spacing }
+  claim if spacing > 0.0 and @doublings == 0 and @scale == 1.0 { result == spacing }
+
   if @doublings == 0 { @scale * spacing } else { (@scale * spacing).ldexp(@doublings) }
 }
