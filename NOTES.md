@@ -32,3 +32,5 @@ Rules 1 to 4 hold for `scatter_exactly` too, and so do these:
 - Of pre-placed points within a quarter of a spacing of each other, only one with the largest spacing is grown from. They all keep new points away.
 - A count of 0 returns the placed points, with scale 1. The plan and their spacings are still checked, but no random number is drawn.
 - One point with nothing placed sets no bound on the scale, and gets scale 1.
+- Scales come in steps of about 3.5%. If a spacing is too small for any finite scale to stretch it far enough, the points still spread, and the scale is the largest finite step.
+- With random starts off, an exact count can fail if its placed points are too far outside the region to reach it at scale 1.

@@ -1,5 +1,5 @@
 # poisson
-Scatters points so that they look natural and never crowd, in any region and any number of dimensions, by Bridson's method. The spacing can vary from place to place, some points can be there already, and the random numbers are yours.
+Scatters points so that they look natural and never crowd, in any region and any number of dimensions, by Bridson's method. The spacing can vary from place to place, some points can be there already, and the random numbers are yours. `scatter` fills a region at your spacing, and `scatter_exactly` spreads a given number of points over it.
 
 Add it to a Stet program with `stet add PATH/TO/THIS/FOLDER me/poisson`.
 
@@ -49,6 +49,39 @@ demo/main.stet plants a forest around a village. `stet build demo/main.stet -o t
 - Gaps can remain, and growth can stop in a narrow passage (see below). If a part of the region is cut off and small beside the box, random starts may miss it, so put a point there in `placed`. If they miss the whole region, there are no new points, and the call doesn't fail. That's common in many dimensions: the settings that add up to at most 1 are a 5,000th of a 7-dimensional unit box, and the default starts miss them four times in five.
 - Distance is Euclidean, so scale a parameter space's axes to comparable units first.
 
+## An exact number of points
+`scatter_exactly(plan, count, is_inside, spacing_at, random)` returns `points`, which are the placed ones and then exactly `count` new ones, and a `scale`. Here an engineer gets 50 trials, and then 20 more around those.
+
+```stet
+import me/poisson
+import random
+
+fn main() {
+  var rng = random.new(7)
+  plan = poisson.Plan {
+    low: [0.0, 0.0, 0.0],
+    high: [1.0, 1.0, 1.0],
+    min_spacing: 0.01,
+    max_spacing: 0.01,
+  }
+
+  first = poisson.scatter_exactly(plan, 50, _ => true, _ => 0.01, () => rng.float())
+  for trial in first.points { Console.print("first try {trial.position}") }
+
+  with_first = poisson.Plan { ..plan, placed: first.points.map(trial => trial.position) }
+  all = poisson.scatter_exactly(with_first, 20, _ => true, _ => 0.01, () => rng.float())
+  for trial in all.points[50..] { Console.print("then try {trial.position}") }
+  Console.print("each of those is at least {all.scale * 0.01} from every other trial")
+}
+```
+
+- The scale is at least 1, and stretches every spacing alike, a placed point's too. So `spacing_at` gives the least spacing that you accept, and the proportions between dense and sparse. The plan's limits apply to what it gives, and stretched spacings may pass them.
+- For 50 points or more, where an ordinary scatter would fill the region, the scale is very likely at least nine tenths of that at which ordinary scatters average the count, and 95% of the region is very likely within two stretched spacings of a point. Judge a passage's width (see below) by the stretched spacings. A dense patch that's smaller than the spacing around it can be missed, as an island can.
+- If a scatter at scale 1 comes up short, the call fails with `too_few_points(asked, found)`. That includes a region that's empty, or that every start misses. Starts that do land in it are kept for the whole call.
+- With `start_attempts: 0`, place a point inside the region. One that's outside only reaches it at some scales, and the call may miss those, and fail.
+- A count of 0 returns the placed points, with scale 1.
+- The call makes several scatters, so it may ask about a position more than once. The new points aren't shuffled, so ask for fewer in place of cutting the list.
+
 ## Narrow regions
 Growth follows a passage that's at least **three spacings wide**, counting the largest spacing nearby. In a narrower one most tries land outside, so growth can stop partway, although the region is connected. The same goes for growth from the tip of a sharp corner. The rest is then filled only if a random start lands in it. A thin *box* has no such limit, since steps are kept inside it.
 
@@ -66,10 +99,12 @@ More dimensions may need more width. For a narrower region, raise `attempts`: wi
 ## Speed
 Time is roughly linear in the points, and memory doesn't depend on the size of the box. On one core, bench/main.stet took about 6 µs a point in a plane (for 9,000 points or 900,000), 12 µs in 3 dimensions and 40 µs in 6. In many more, it's still linear in a box that's made longer on one axis: in 12 dimensions, with eleven of them one spacing wide, 15,000 points took 0.6 s and 30,000 took 1.4 s. But a cube there is only a spacing or two wide and most points are neighbours, so time is closer to quadratic: in 12 dimensions, 2,000 points took 0.2 s and 8,000 took 3 s.
 
+An exact count's time and memory follow the points returned, however tiny the spacing or however large the count. A large one usually takes two to four times as long as an ordinary scatter of its size: 100,000 points in a square took about 2 s. It's nearer ten times if nearly all the points are placed ones, or the region is a speck in its box or a great many islands.
+
 ## What's proved
 These hold in any dimension, whatever the random numbers, if `is_inside` and `spacing_at` depend only on the position.
 
-Of every scatter that returns:
+Of every call of `scatter` that returns:
 - Every new point is in the box and passes `is_inside`.
 - Every new point is farther from every other point than the larger of their two spacings, which are the ones that `spacing_at` gives. That's by Pythagoras's rule in floating point.
 - The placed points come back first, in order and unchanged.
@@ -77,13 +112,20 @@ Of every scatter that returns:
 - Exactly `start_attempts` starts were tried, and a start is only turned down if it's outside the box or the region, or too close to a point.
 - Each point that was grown from drew at least `attempts` directions, and that many again after each point that it added. That those are then tried is only tested.
 
-Of every call:
-- It only fails with a `Problem` if the plan makes no sense, if `spacing_at` gave the spacing that's reported and that's outside the limits, or if `random` just gave the number that's reported and that's out of range.
+Of every call of `scatter_exactly` that returns:
+- The placed points come back first, in order and unchanged, and then exactly `count` new ones, each of which is in the box and passes `is_inside`.
+- The scale is finite and at least 1, and is 1 for a count of 0. Every point's spacing is the scale times what `spacing_at` gives there, is finite, and is never less than what it gives.
+- Every new point is farther from every other point than the larger of those two stretched spacings, by the same rule in floating point.
+- The plan made sense, and what `spacing_at` gives at each point is within its limits.
+
+Of every call of either:
+- Only `scatter_exactly` fails with `too_few_points`. That has the count that was asked for and a smaller one, which is what its last scatter found, at scale 1 and without reaching its limit on points.
+- It only fails with another `Problem` if the plan makes no sense, if `spacing_at` gave the spacing that's reported and that's outside the limits, or if `random` just gave the number that's reported and that's out of range.
 - `is_inside` is only asked about the box, and `spacing_at` about the region and the placed points.
 
 The compiler also checks that the package reads no clock and no random numbers of its own.
 
-The proofs are made for any three functions that use no port, whether or not they can fail (proved.stet). They don't say that a call ends or doesn't panic, or that it finds any points.
+The proofs are made for any three functions that use no port, whether or not they can fail (proved.stet). They don't say that a call ends or doesn't panic, or that `scatter` finds any points, or that `scatter_exactly` succeeds when there's room.
 
 ## What's only tested
 - That points are far enough apart in exact arithmetic too. The distance test has a margin for rounding.
@@ -93,3 +135,9 @@ The proofs are made for any three functions that use no port, whether or not the
 - That it ends without a panic, in roughly linear time. A point's work is counted, and large scatters are timed, in 2, 3 and 5 dimensions, in a long box of 12, and in a plane with spacings from 1 to 100. A forest around a clearing of 250 spacings is timed too.
 - That bad random numbers are refused, and that a bad spacing is refused even at a position that isn't kept. Each number and spacing is checked on every call.
 - That a failure names the right axis or placed point, and that a failure of one of your functions stops the scatter.
+
+Of `scatter_exactly`, these are only tested too:
+- That it succeeds when there's room, that the scale is nearly the largest, and that the points cover the region in the right proportions. That's tested in boxes of 1 to 10 dimensions, a ring, a corner of a box in 6 dimensions, and across jumps and slopes of spacing.
+- That a part of the region isn't lost once a start has landed in it, and that with random starts off, growth is only from placed points.
+- That it ends without a panic, repeats, stops at a bad random number or a failure of yours, and gives both counts in its failure's text.
+- Its time, up to 100,000 points in a square, and in a flat and a long box of many dimensions. Its memory was only measured by hand.
