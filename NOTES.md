@@ -1,7 +1,8 @@
 # Notes
 
 ## Open questions about the spec
-None.
+- Is it right that rule 5 measures a passage in steps, where a step is larger than the spacing? A passage that's three spacings wide may then hold no multiple at all, so rules 1 and 12 leave growth no point to go by. I took it so. Random starts still reach what lies beyond.
+- Is it right that the 95% of rule 9 is of the positions that are on the steps? With a step of 5 and a stretched spacing of 0.1, no points that keep rule 12 could cover the rest. I took it so.
 
 ## Rules that must always hold
 1. No new point lies outside my box or my region.
@@ -19,6 +20,13 @@ Rules 1 to 4 hold for `scatter_exactly` too, and so do these:
 10. Once the call has found a position in my region, bad luck with later random starts doesn't make it fail, or bunch the points.
 11. Time and memory follow the points returned, however tiny the spacing, or however far the count exceeds what fits. A large scatter takes at most about ten times as long as an ordinary one of its size.
 
+These hold for both calls:
+
+12. On an axis with a step, every new point is on a multiple of that step.
+13. If I give no steps, I get the scatter that I got before.
+
+Rules 1 to 11 hold with steps too, of the rounded points. See the open questions on 5 and 9.
+
 ## Other rules
 - If the spacing function leaves its stated limits, the call fails, and names the position. It's never clamped.
 - An ordinary scatter that finds no starting point succeeds, with no new points.
@@ -34,3 +42,7 @@ Rules 1 to 4 hold for `scatter_exactly` too, and so do these:
 - One point with nothing placed sets no bound on the scale, and gets scale 1.
 - Scales come in steps of about 3.5%. If a spacing is too small for any finite scale to stretch it far enough, the points still spread, and the scale is the largest finite step.
 - With random starts off, an exact count can fail if its placed points are too far outside the region to reach it at scale 1.
+- A position is rounded before it's tested, so the region and spacing functions only see rounded positions, and placed points. Those are never rounded.
+- A position in the box whose nearest multiple is outside it goes to the nearest one inside. If an axis has no multiple in the box, there are no new points.
+- For a step that a float can't hold exactly, a face that's within rounding of a multiple counts as that multiple. So steps of 0.1 reach a face at 0.3. A step counts as exact if it has at most 33 significant bits.
+- Growth goes from one multiple to the next however small the spacing is, so it can cross a gap in the region of about two steps.
