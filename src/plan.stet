@@ -17,6 +17,9 @@ pub data Plan {
   // How many random positions in the box are tried as starting points, once growth from the placed
   // points has ended. With 0, the scatter only grows from those.
   start_attempts: Size = 1000,
+  // A step for each axis. A new point's coordinates are whole multiples of them. A step of 0 leaves
+  // its axis free, and an empty list leaves them all free.
+  steps: List<F64> = [],
 }
 
 pub type Problem =
@@ -28,6 +31,7 @@ pub type Problem =
   | bad_random_number(F64)
   // The count that was asked for, and how many new points were found at scale 1.
   | too_few_points(Size, Size)
+  | bad_steps
 
 Problem is Shown {
   fn text(self) -> Text {
@@ -41,6 +45,8 @@ Problem is Shown {
       :bad_random_number(number) => "the random number {number} isn't at least 0 and less than 1"
       :too_few_points(asked, found) =>
         "found only {found} of the {asked} new points asked for, even at scale 1"
+      :bad_steps =>
+        "the steps need to be an empty list, or one for each axis, finite and not negative"
     }
   }
 }
@@ -70,6 +76,8 @@ internal fn Plan.check(self) -> Bounds fails Problem {
     }
   }
 
+  if not @steps.is_empty() and @steps.size != @low.size { fail :bad_steps }
+  if @steps.any(step => not 0.0 <= step <= F64.max_value()) { fail :bad_steps }
   bounds
 }
 
@@ -89,6 +97,8 @@ pub spec fn Plan.makes_sense(self) -> Bool {
   @low.size == @high.size >= 1
     and (every axis in 0..@low.size { 0.0 <= @high[axis] - @low[axis] < F64.infinity() })
     and 0.0 < @min_spacing <= @max_spacing < F64.infinity()
+    and (@steps.size == 0 or @steps.size == @low.size)
+    and (every step in @steps { 0.0 <= step < F64.infinity() })
     and every position in @placed {
       position.size == @low.size and every x in position { x.is_finite() }
     }
@@ -101,7 +111,7 @@ pub spec fn Plan.has_cause_for<E>(
   spacing_at: fn([F64]) -> F64 fails E,
 ) -> Bool {
   match problem {
-    :bad_dimensions | :bad_axis(_) | :bad_spacing_limits | :bad_placed_point(_) =>
+    :bad_dimensions | :bad_axis(_) | :bad_spacing_limits | :bad_placed_point(_) | :bad_steps =>
       not @makes_sense()
     :spacing_outside_limits(at, spacing) => spacing_at(at) returns given
       and identical(given, spacing)
