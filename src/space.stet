@@ -99,7 +99,7 @@ pub fn Bounds.step(self, edit position: [F64], origin: [F64], heading: [F64], di
   }
 }
 
-fn Bounds.spans(self, axis: Size, x: F64) -> Bool { @low[axis] <= x <= @high[axis] }
+pub fn Bounds.spans(self, axis: Size, x: F64) -> Bool { @low[axis] <= x <= @high[axis] }
 
 // Whether a point at this position, with this spacing, would be too close to self.
 pub fn Point.crowds(self, position: [F64], spacing: F64) -> Bool {
