@@ -19,8 +19,8 @@ pub type Problem = plans.Problem
 pub type Point = space.Point
 
 // Returns the plan's placed points, in their order, and then the new ones. Each new point is in the
-// plan's box and passes `is_inside`, and no other point is closer to it than the larger of their
-// two spacings.
+// plan's box, is on its steps and passes `is_inside`, and no other point is closer to it than the
+// larger of their two spacings.
 //
 // `spacing_at` has to stay within the plan's limits, and `random` has to give numbers that are at
 // least 0 and less than 1. If one of the three functions fails, so does this call.

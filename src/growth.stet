@@ -2,6 +2,7 @@
 
 import ./blockers { Blockers }
 import ./draws
+import ./grid { Grid, is_on_steps }
 import ./index { Index, is_clear_of }
 import ./plan { Plan, Problem, check_random }
 import ./space { Bounds, Point, is_in_box }
@@ -24,6 +25,7 @@ pub type Growth {
   // Growth stops once it has this many new points.
   pub readonly limit: Size?,
   bounds: Bounds,
+  grid: Grid,
   pub readonly index: Index,
   // The ids of the points that haven't yet been grown from.
   active: List<Size>,
@@ -83,7 +85,8 @@ pub fn Growth.new<E>(
 
   active = worth_growing(index.points, extent)
   is_finite = index.points.all(point => point.spacing.is_finite())
-  Growth { plan, stretch, limit, bounds, index, active, is_finite }
+  grid = Grid.new(plan.steps, bounds)
+  Growth { plan, stretch, limit, bounds, grid, index, active, is_finite }
 }
 
 // Returns the ids of the placed points to grow from. It leaves out one that's well inside the
@@ -129,6 +132,7 @@ pub fn Growth.try_start<E>(
 
   var position = List.filled(@bounds.dimensions(), 0.0)
   draws.anywhere(edit position, @bounds, () => check_random(random()))
+  @grid.round(edit position)
   _ = @try_add(position, is_inside, spacing_at)
 }
 
@@ -171,7 +175,7 @@ fn Growth.surround<E>(
     after Growth.try_add returned :added(_) { draws.direction.calls.size >= @plan.attempts }
   }
 
-  origin = @bounds.step_origin(parent)
+  origin = @grid.inner.step_origin(parent)
   var heading = List.filled(@bounds.dimensions(), 0.0)
   var position = List.filled(@bounds.dimensions(), 0.0)
   var blockers = Blockers.new(), misses = 0
@@ -181,7 +185,7 @@ fn Growth.surround<E>(
 
     misses += 1
     draws.direction(edit heading, () => check_random(random()))
-    @bounds.flatten(edit heading, parent.spacing)
+    @grid.inner.flatten(edit heading, parent.spacing)
     if not draws.normalize(edit heading) { continue }
 
     // Every distance is as likely. Even chances by volume would, in many dimensions, put nearly all
@@ -189,7 +193,8 @@ fn Growth.surround<E>(
     stretch = 1.0 + check_random(random())
     var distance = parent.spacing * origin.rest_of(stretch)
     for _ in 0..tries_per_heading {
-      @bounds.step(edit position, origin.position, heading, distance)
+      @grid.inner.step(edit position, origin.position, heading, distance)
+      @grid.round(edit position)
       if blockers.cover(position) { break }
       match @try_add(position, is_inside, spacing_at) {
         :added(id) => {
@@ -225,7 +230,9 @@ pub fn Growth.try_add<E>(
   // A position is only turned down for a reason.
   claim if succeeds and result is :full { @is_full() }
   claim if succeeds and result is :outside {
-    not (is_in_box(position, @plan.low, @plan.high) and is_inside(position))
+    not (is_in_box(position, @plan.low, @plan.high)
+      and is_on_steps(position, @plan.steps)
+      and is_inside(position))
   }
 
   claim if succeeds and result is :crowded(id, _) {
@@ -246,7 +253,10 @@ pub fn Growth.try_add<E>(
   }
 
   if @is_full() { return :full }
-  if not @bounds.contains(position) or not is_inside(position) { return :outside }
+  if not (@bounds.contains(position) and @grid.contains(position) and is_inside(position)) {
+    return :outside
+  }
+
   spacing = @stretch.apply(@plan.check_spacing(position, spacing_at(position)))
   if not (@is_finite and spacing.is_finite()) { return :overflows }
   if @index.find_crowding(position, spacing) is some(other) { return :crowded(other, spacing) }

@@ -2,6 +2,7 @@
 // much more than the answer does.
 
 import ./draws
+import ./grid { Grid }
 import ./growth { Growth }
 import ./plan { Plan, Problem, check_random }
 import ./space { Point }
@@ -24,12 +25,14 @@ pub fn Starts.find<E>(
   claim if fails Problem(problem) { plan.has_cause_for(problem, spacing_at) }
 
   bounds = plan.check()
+  grid = Grid.new(plan.steps, bounds)
   var known = List<Point>(), untried = plan.start_attempts
   var position = List.filled(bounds.dimensions(), 0.0)
   while untried > 0 and known.size < max_kept_starts {
     untried -= 1
     draws.anywhere(edit position, bounds, () => check_random(random()))
-    if bounds.contains(position) and is_inside(position) {
+    grid.round(edit position)
+    if bounds.contains(position) and grid.contains(position) and is_inside(position) {
       known.push(Point { position, spacing: plan.check_spacing(position, spacing_at(position)) })
     }
   }

@@ -31,10 +31,20 @@ pub fn expect_rules(
     if i < plan.placed.size { continue }
     expect point.position.size == plan.low.size and is_inside(point.position)
     for axis, x in point.position { expect plan.low[axis] <= x <= plan.high[axis] }
+    for axis, step in plan.steps { expect_on_step(point.position[axis], step) }
     for other in points[..i] {
       expect distance(point.position, other.position) >= max(point.spacing, other.spacing)
     }
   }
+}
+
+fn expect_on_step(x: F64, step: F64) {
+  if step == 0.0 { return }
+  rest = x.abs().floor_mod(step)
+
+  // A float holds the multiples of 5 or 0.25 exactly, but not those of 0.1 or 1e160.
+  tolerance = if step < 1e6 and step.floor_mod(0.125) == 0.0 { 0.0 } else { 2e-15 * x.abs() }
+  expect min(rest, step - rest) <= tolerance and x.bits() != (-0.0).bits()
 }
 
 pub fn has_point_near(points: [Point], position: [F64], limit: F64) -> Bool {

@@ -1,7 +1,9 @@
 // Rules 12 and 13: new points are on the plan's steps, and the other rules still hold of them.
 
-import ./helpers { cube, fill, fill_exactly }
-import /poisson { Plan, Problem }
+import math
+import random
+import ./helpers { checked_exactly, cube, expect_rules, fill, fill_exactly }
+import /poisson { Plan, Problem, scatter }
 
 test "bad steps are refused by both calls, whatever the count" {
   steps: List<F64> = each(
@@ -41,4 +43,102 @@ test "with no steps, both calls give what they gave before" {
   (points, scaled) = (fill(plan), fill_exactly(plan, 20))
   expect points.size == size and points[size - 1].position[0] == last
   expect scaled.scale == scale and scaled.points[20].position[0] == last_exact
+}
+
+// Bits tell 0 from -0.
+fn set_of(values: [F64]) -> Set<u64> { Set.of(values.map(x => x.bits())) }
+
+test "one point in a square can land on each whole number" {
+  plan = Plan { ..cube(2, 10.0, 100.0, 100.0), steps: [1.0, 1.0] }
+  scatters = List.filled_by(1000, seed => fill(plan, seed))
+  expect scatters.all(points => points.size == 1)
+  for axis in 0..2 {
+    expect set_of(scatters.map(points => points[0].position[axis]))
+      == set_of(List.filled_by(11, i => F64(i)))
+  }
+}
+
+test "an oven is set in steps of 5, and its timer to any value" {
+  plan = Plan { ..cube(2, 0.0), low: [150.0, 0.0], high: [250.0, 1.0], steps: [5.0, 0.0] }
+  trials = List.filled_by(100, seed => fill_exactly(plan, 1, seed).points[0].position)
+  expect trials.all(at => 150.0 <= at[0] <= 250.0 and at[0].floor_mod(5.0) == 0.0)
+  expect set_of(trials.map(at => at[1])).size > 90
+}
+
+test "one point on a line can land on each quarter, but never on -0" {
+  plan = Plan { ..cube(1, 1.0, 100.0, 100.0), low: [-1.0], steps: [0.25] }
+  scatters = List.filled_by(1000, seed => fill(plan, seed))
+  expect scatters.all(points => points.size == 1)
+  expect set_of(scatters.map(points => points[0].position[0]))
+    == set_of([-1.0, -0.75, -0.5, -0.25, 0.0, 0.25, 0.5, 0.75, 1.0])
+}
+
+fn is_near_a_twenty(at: [F64]) -> Bool { (at[0] + 2.0).floor_mod(20.0) <= 4.0 }
+
+test "each of six islands gets a point on a whole number" {
+  plan = Plan { ..cube(1, 100.0, 10.0, 10.0), steps: [1.0] }
+  var rng = random.new(each(1..=100))
+  points = scatter(plan, is_near_a_twenty, _ => 10.0, () => rng.float())
+  expect_rules(plan, points, is_near_a_twenty, _ => 10.0)
+  expect points.map(point => (point.position[0] / 20.0).round()).sorted()
+    == [0.0, 1.0, 2.0, 3.0, 4.0, 5.0]
+}
+
+test "steps that are too fine to matter change nothing" {
+  square = cube(2, 20.0)
+  fine = Plan { ..square, steps: [1e-30, 5e-324] }
+  expect fill(fine) == fill(square) and fill_exactly(fine, 50) == fill_exactly(square, 50)
+}
+
+test "a box or a region with no multiple in it gets no points" {
+  between = Plan { ..cube(1, 0.8, 0.1), low: [0.2], steps: [1.0], placed: [[0.5]] }
+  expect fill(between).size == 1
+  expect fill_exactly(between, 1) fails :too_few_points(1, 0)
+  line = Plan { ..cube(1, 5.0), steps: [1.0] }
+  expect checked_exactly(line, 1, 1, at => 2.0 < at[0] < 3.0, _ => 1.0) fails :too_few_points(1, 0)
+}
+
+fn is_off_the_stripes(at: [F64]) -> Bool { math.sum(at).floor_mod(3.0) < 2.0 }
+
+fn wavy_spacing(at: [F64]) -> F64 { 1.0 + 2.0 * (at[0] * 0.7).sin().abs() }
+
+test "rounded points keep the box, the region and their distance, and placed ones stay put" (
+  seed: u32,
+) {
+  var rng = random.new(seed)
+  low = List.filled_by(rng.between(1, 3), _ => [0.0, 0.3, -7.4][rng.below(3)])
+  plan = Plan {
+    ..cube(low.size, 0.0, 1.0, 3.0),
+    low,
+    high: low.map(x => x + [0.0, 0.9, 8.0, 14.3][rng.below(4)]),
+    steps: low.map(_ => [0.0, 0.1, 0.25, 0.7, 1.0, 5.0, 1e300][rng.below(7)]),
+    placed: List.filled_by(rng.below(4), _ => low.map(x => x + 10.0 * rng.float() - 1.0)),
+    attempts: [0, 2, 30][rng.below(3)],
+    start_attempts: [0, 1, 50, 1600][rng.below(4)],
+  }
+
+  points = scatter(plan, is_off_the_stripes, wavy_spacing, () => rng.float())
+  expect_rules(plan, points, is_off_the_stripes, wavy_spacing)
+  count = rng.below(20)
+  _ = checked_exactly(plan, count, seed, is_off_the_stripes, wavy_spacing) catch problem {
+    expect problem is :too_few_points(asked, found) and found < asked == count
+  }
+}
+
+const extremes = [5e-324, 1e-160, 1.0, 1e160, 8e307, F64.max_value()]
+
+test "steps work at the ends of the floats' range" {
+  side = extremes[each(0..extremes.size)]
+  step = extremes[each(0..extremes.size)]
+  spacing = max(side / 4.0, 5e-324)
+  plan = Plan {
+    ..cube(2, side, spacing, spacing),
+    steps: [step, each(0.0, step)],
+    start_attempts: 5,
+  }
+
+  points = fill(plan)
+  expect not points.is_empty()
+  expect_rules(plan, points, _ => true, _ => spacing)
+  _ = fill_exactly(plan, points.size.ceil_div(2))
 }
