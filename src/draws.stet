@@ -15,6 +15,22 @@ pub fn anywhere<E>(edit position: [F64], bounds: Bounds, random: fn() -> F64 fai
   for axis, edit x in position { x = bounds.low[axis] + random() * bounds.width(axis) }
 }
 
+// Moves `position` to anywhere in the box that's within `reach` of `center` on every axis. On an
+// axis where the box is out of reach, it goes to the center.
+pub fn near<E>(
+  edit position: [F64],
+  center: [F64],
+  reach: F64,
+  bounds: Bounds,
+  random: fn() -> F64 fails E,
+) fails E {
+  for axis, edit x in position {
+    low = max(bounds.low[axis], center[axis] - reach)
+    high = min(bounds.high[axis], center[axis] + reach)
+    x = if low <= high { low + random() * (high - low) } else { center[axis] }
+  }
+}
+
 // Points `heading` in any direction, with even chances. Its length is arbitrary, and may be 0.
 pub fn direction<E>(edit heading: [F64], random: fn() -> F64 fails E) fails E {
   match heading.size {

@@ -55,6 +55,15 @@ pub fn Grid.contains(self, position: [F64]) -> Bool {
   true
 }
 
+// Turns a heading away from the axes that have little room, and off those whose step is larger than
+// the spacing. Rounding would undo most moves on those, so they're left to hops.
+pub fn Grid.flatten(self, edit heading: [F64], spacing: F64) {
+  @inner.flatten(edit heading, spacing)
+  for axis, step in @steps {
+    if step > spacing { heading[axis] = 0.0 }
+  }
+}
+
 fn nearest_multiple(x: F64, step: F64) -> F64 {
   count = x / step
   if count.abs() >= too_many_steps { x } else { without_minus_zero(count.round() * step) }

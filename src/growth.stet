@@ -151,7 +151,9 @@ pub fn Growth.spread<E>(
 
   while not @active.is_empty() and not @is_full() {
     id = @active.swap_remove(draws.choice(@active.size, check_random(random())))
-    @surround(copy @index.points[id], is_inside, spacing_at, random)
+    parent = copy @index.points[id]
+    @surround(parent, is_inside, spacing_at, random)
+    @hop_around(parent, is_inside, spacing_at, random)
   }
 }
 
@@ -185,7 +187,7 @@ fn Growth.surround<E>(
 
     misses += 1
     draws.direction(edit heading, () => check_random(random()))
-    @grid.inner.flatten(edit heading, parent.spacing)
+    @grid.flatten(edit heading, parent.spacing)
     if not draws.normalize(edit heading) { continue }
 
     // Every distance is as likely. Even chances by volume would, in many dimensions, put nearly all
@@ -209,6 +211,87 @@ fn Growth.surround<E>(
           break
         }
         :outside | :overflows | :full => break
+      }
+    }
+  }
+}
+
+// Whether rounding to this step spoils enough tries that growth could stop. A step of four spacings
+// or more would spoil them all.
+fn needs_hops(step: F64, spacing: F64) -> Bool { 4.0 * step >= spacing }
+
+// A move along one axis, from a rounded position. The sign is 1 or -1.
+data Hop { from: [F64], axis: Size, sign: F64 }
+
+// Carries growth to the next multiples that are clear of the parent, both ways on each axis whose
+// step needs that.
+fn Growth.hop_around<E>(
+  edit self,
+  parent: Point,
+  is_inside: fn([F64]) -> Bool fails E,
+  spacing_at: fn([F64]) -> F64 fails E,
+  random: fn() -> F64 fails E,
+) fails Problem | E {
+  claim if succeeds and (old self).agrees_with(is_inside, spacing_at) {
+    @agrees_with(is_inside, spacing_at)
+  }
+
+  claim if fails Problem(problem) { (old @plan).has_cause_for(problem, spacing_at) }
+
+  if @plan.attempts == 0 or not @grid.steps.any(step => needs_hops(step, parent.spacing)) { return }
+  var from = @grid.inner.step_origin(parent).position
+  @grid.round(edit from)
+
+  // A placed point may be clear of its own nearest multiples.
+  if from != parent.position { _ = @try_add(from, is_inside, spacing_at) }
+  for axis in 0..from.size {
+    if not needs_hops(@grid.steps[axis], parent.spacing) { continue }
+    for sign in [-1.0, 1.0] {
+      @hop(parent, Hop { from, axis, sign }, is_inside, spacing_at, random)
+    }
+  }
+}
+
+// Tries a hop until it adds a point, meets one that's there already, or has used up its attempts.
+fn Growth.hop<E>(
+  edit self,
+  parent: Point,
+  hop: Hop,
+  is_inside: fn([F64]) -> Bool fails E,
+  spacing_at: fn([F64]) -> F64 fails E,
+  random: fn() -> F64 fails E,
+) fails Problem | E {
+  claim if succeeds and (old self).agrees_with(is_inside, spacing_at) {
+    @agrees_with(is_inside, spacing_at)
+  }
+
+  claim if fails Problem(problem) { (old @plan).has_cause_for(problem, spacing_at) }
+
+  (start, step) = (hop.from[hop.axis], @grid.steps[hop.axis])
+  least_distance = step * ((parent.spacing / step).floor() + 1.0)
+  var position = copy hop.from
+  position[hop.axis] = start + hop.sign * least_distance
+  @grid.round(edit position)
+  if not @bounds.spans(hop.axis, position[hop.axis]) { return }
+
+  for attempt in 0..@plan.attempts {
+    // The first try strays a little, so that no row copies the last. The second goes straight, as a
+    // narrow passage may. The rest stray ever farther, in search of one that slants.
+    stray = match attempt {
+      0 => parent.spacing / 2.0
+      else => 1.5 * F64(attempt - 1) / F64(@plan.attempts) * step
+    }
+
+    draws.near(edit position, hop.from, stray, @grid.inner, () => check_random(random()))
+    var distance = least_distance
+    for _ in 0..tries_per_heading {
+      position[hop.axis] = start + hop.sign * distance
+      @grid.round(edit position)
+      match @try_add(position, is_inside, spacing_at) {
+        :crowded(_, spacing) if parent.crowds(position, spacing) =>
+          distance = max(distance + step, spacing * (1.0 + check_random(random())))
+        :outside => break
+        :added(_) | :crowded(_, _) | :overflows | :full => return
       }
     }
   }

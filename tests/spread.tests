@@ -67,7 +67,7 @@ test "a thin box fills from a placed point that's off both its end and its side"
 }
 
 // A straight, round passage from the origin, in a box that's wide all around it.
-data Passage { heading: List<F64>, length: F64, width: F64 }
+data Passage { heading: List<F64>, length: F64, width: F64, steps: List<F64> = [] }
 
 fn Passage.contains(self, at: [F64]) -> Bool {
   along = math.dot(at, @heading)
@@ -82,6 +82,7 @@ fn Passage.grow(self, start: F64, attempts: Size, edit rng: random.Rng) -> List<
     placed: [@heading.map(x => x * start)],
     attempts,
     start_attempts: 0,
+    steps: @steps,
   }
 
   points = scatter(plan, at => @contains(at), _ => 1.0, () => rng.float())
@@ -171,6 +172,109 @@ test "growth climbs any slope of spacings, up to a trillion times the least" (se
     Plan { ..plan, placed: [plan.low], start_attempts: 0 },
     _ => true,
     at => (base + slope * distance(at, plan.low)).clamp(1.0, top),
+    () => rng.float(),
+  )
+
+  expect has_point_near(points, plan.high, 3.0 * top)
+}
+
+test "growth from one point reaches every tile, however small the spacing" {
+  (dimensions, side) = each((1, 500), (2, 20), (3, 6), (6, 2))
+  spacing = each(0.99, 0.3, 1e-300)
+  plan = Plan {
+    ..cube(dimensions, F64(side), spacing),
+    steps: List.filled(dimensions, 1.0),
+    start_attempts: 1,
+  }
+
+  expect fill(plan, each(1..=2)).size == (side + 1).pow(dimensions)
+}
+
+test "growth reaches faces that are multiples of 0.1 but for rounding" {
+  plan = Plan { ..cube(2, 0.3, 0.01), low: [-0.7, 0.3], steps: [0.1, 0.1], start_attempts: 1 }
+  expect fill(plan, each(1..=10)).size == 11
+}
+
+test "growth gets onto the tiles from a placed point between them, or just outside the box" {
+  plan = Plan {
+    ..cube(3, 3.9, 0.01),
+    low: [0.1, 0.1, 0.1],
+    steps: [1.0, 1.0, 1.0],
+    start_attempts: 0,
+  }
+
+  x = each(0.095, 0.2, 1.5)
+  expect fill(Plan { ..plan, placed: [[x, x, x]] }).size == 1 + 27
+  expect fill(Plan { ..plan, placed: [[x, x, x]], high: [1.9, 1.9, 1.9] }).size == 1 + 1
+}
+
+test "growth fills every row of a coarse axis, and no row copies another" {
+  step = each(1.5, 5.0, 1e6)
+  plan = Plan { ..cube(2, 50.0), high: [20.0 * step, 50.0], steps: [step, 0.0], start_attempts: 1 }
+  points = fill(plan, each(1..=3))
+  for row in 0..=20 {
+    in_row = points.filter(point => point.position[0] == F64(row) * step)
+    expect longest_gap(in_row.map(point => point.position[1]), 50.0) < 3.0
+  }
+
+  expect Set.of(points.map(point => point.position[1].bits())).size == points.size
+}
+
+test "growth runs the length of a line whose step is close to its spacing" {
+  plan = Plan { ..cube(1, 40_000.0), steps: [each(0.5, 1.0)], placed: [[0.0]], start_attempts: 0 }
+  expect longest_gap(fill(plan).map(point => point.position[0]), 40_000.0) <= 3.0
+}
+
+test "growth runs the length of a box that has one multiple on each of its other axes" {
+  plan = Plan {
+    ..cube(6, 0.0),
+    low: List.filled(6, -0.9),
+    high: [5000.0] + List.filled(5, 0.9),
+    steps: [0.0] + List.filled(5, 1.0),
+    start_attempts: 1,
+  }
+
+  expect longest_gap(fill(plan, each(1..=3)).map(point => point.position[0]), 5000.0) < 3.0
+}
+
+test "with steps, growth runs the length of a passage as wide as README.md says, at any angle" {
+  (dimensions, widths) = each((2, 300.0), (3, 50.0), (4, 12.0), (6, 4.0))
+  (step, width) = each((0.5, least_width), (1.0, least_width), (5.0, 5.0 * least_width))
+  var rng = random.new(each(1..=2))
+  toward = List.filled_by(dimensions, _ => rng.normal())
+  heading = toward.map(x => x / math.dot(toward, toward).sqrt())
+  steps = [each(0.0, step)] + List.filled(dimensions - 1, step)
+  passage = Passage { heading, length: widths * width, width, steps }
+  expect longest_gap(passage.grow(0.0, 30, edit rng), passage.length) < width
+}
+
+test "growth follows a passage along an axis, though it's far narrower than a step" {
+  var rng = random.new(each(1..=3))
+  steps: List<F64> = each([20.0, 0.0], [20.0, 20.0], [0.0, 20.0])
+  passage = Passage { heading: [1.0, 0.0], length: 5000.0, width: least_width, steps }
+  expect longest_gap(passage.grow(0.0, 30, edit rng), 5000.0) <= 20.0
+}
+
+test "growth doesn't hop over a wall of tiles" {
+  var rng = random.new(each(1..=3))
+  plan = Plan { ..cube(2, 20.0, 0.1), steps: [1.0, 1.0], placed: [[0.0, 0.0]], start_attempts: 0 }
+  expect scatter(plan, at => at[0] != 10.0, _ => 0.1, () => rng.float()).size == 10 * 21
+}
+
+test "growth climbs from spacings below the step to far larger ones" (seed: u32) {
+  var rng = random.new(seed)
+  dimensions = rng.between(1, 3)
+  slope = [0.5, 0.999, 1.0, 1.1, 10.0, 1e6][rng.below(6)]
+  top = 10.0.powi(rng.between(0, 12))
+  plan = Plan {
+    ..cube(dimensions, 6.0 * top + 6.0, 0.01, top),
+    steps: List.filled(dimensions, 1.0),
+  }
+
+  points = scatter(
+    Plan { ..plan, placed: [plan.low], start_attempts: 0 },
+    _ => true,
+    at => (slope * (distance(at, plan.low) - 3.0)).clamp(0.01, top),
     () => rng.float(),
   )
 
