@@ -29,6 +29,8 @@ pub type Search {
   count: Size,
   placed_count: Size,
   dimensions: Size,
+  // How close the plan's steps let two new points be. It's 0 if they can move freely on an axis.
+  least_step: F64,
   starts: Starts,
   // Steps at a large scale cross gaps that the answer's wouldn't. With random starts off, that
   // mustn't lead to a part of the region that's cut off from the placed points.
@@ -50,12 +52,22 @@ pub fn Search.new(plan: Plan, count: Size, take starts: Starts) -> Search {
     count,
     placed_count: plan.placed.size,
     dimensions: plan.low.size,
+    least_step: least_step(plan),
     starts,
     may_cross_gaps: plan.start_attempts > 0,
     rung,
     purpose: if is_unbounded { :finish([]) } else { :probe },
     short: Found { rung },
   }
+}
+
+fn least_step(plan: Plan) -> F64 {
+  var steps = List<F64>()
+  for axis, step in plan.steps {
+    if plan.low[axis] < plan.high[axis] { steps.push(step) }
+  }
+
+  steps.min() else 0.0
 }
 
 // Returns a rung that stretches this spacing right across the box.
@@ -116,7 +128,7 @@ fn thinned(take points: List<Point>, count: Size) -> List<Point> {
 
 fn Search.move_down(edit self, take points: List<Point>) {
   lowest = @lowest_open_rung()
-  guess = @rung - @stride(points.size)
+  guess = @rung - @stride_on_steps(points)
   is_far_too_low = @full is some(full) and guess < full.rung
   next = max(lowest, if is_far_too_low { (@rung + lowest) / 2 } else { guess })
   @short = Found { rung: @rung, points }
@@ -127,6 +139,20 @@ fn Search.move_down(edit self, take points: List<Point>) {
     @rung -= 1
     @purpose = :finish(@short.points)
   }
+}
+
+// If every axis has a step, the count jumps where the spacings fall below the least of them. Every
+// position then has a point, so lower rungs seldom add any.
+fn Search.stride_on_steps(self, points: [Point]) -> Size {
+  stride = @stride(points.size)
+  if @least_step == 0.0 { return stride }
+  sparsest = points.max_by(point => point.spacing) else return stride
+  to_jump = (sparsest.spacing / @least_step).log2() * F64(rungs_per_doubling)
+
+  // It stops just above the jump, for a top-up to cross. Once the count has stopped rising below
+  // that, it skips all the rungs that are left.
+  if to_jump >= 0.0 { return to_jump.floor().to_int_clamped(0, stride) }
+  if points.size > @short.points.size { stride } else { @rung + 1 }
 }
 
 // Estimates how many rungs lower a round would still be short, given that this one found so many.

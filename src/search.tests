@@ -4,12 +4,19 @@ import random
 
 data Ending { rung: Size, rounds: Int, points_made: Int }
 
-fn run(dimensions: Size, spacing: F64, count: Size, room_at: fn(Size) -> Int) -> Ending {
+fn run(
+  dimensions: Size,
+  spacing: F64,
+  count: Size,
+  room_at: fn(Size) -> Int,
+  steps: [F64] = [],
+) -> Ending {
   plan = Plan {
     low: List.filled(dimensions, 0.0),
     high: List.filled(dimensions, 1.0),
     min_spacing: spacing,
     max_spacing: spacing,
+    steps,
   }
 
   var search = Search.new(plan, count, Starts {}), points_made = 0
@@ -26,7 +33,7 @@ fn run(dimensions: Size, spacing: F64, count: Size, room_at: fn(Size) -> Int) ->
 
     if is_over { return Ending { rung: search.rung, rounds, points_made } }
 
-    search.record(List.filled(found, Point { position: [], spacing }))
+    search.record(List.filled(found, Point { position: [], spacing: next.stretch.apply(spacing) }))
   }
 
   panic("the search didn't end")
@@ -82,6 +89,28 @@ test "it ends, whatever the rounds find" (rooms: List<u8>, last: u8) {
     // No two points fit once the spacing is wider than the box.
     if rung > 620 { 1 } else { Int(cycle[done % cycle.size]) % 12 }
   })
+}
+
+test "on tiles, it takes few rounds to fill them all, or to find that there are too few" {
+  spacing = each(1e-9, 1e-300)
+  count = each(6000, 10_000, 10_001, 1_000_000_000)
+  ending = run(
+    2,
+    spacing,
+    count,
+    rung => {
+      in_steps = Stretch.at(rung).apply(spacing) / 0.01
+      if in_steps < 1.0 { 10_000 } else { (4000.0 / (in_steps * in_steps)).ceil().to_int_clamped() }
+    },
+    [0.01, 0.01],
+  )
+
+  expect ending.points_made < 60_000
+  expect if count > 10_000 {
+    ending.rung == 0
+  } else {
+    Stretch.at(ending.rung + 1).apply(spacing) >= 0.01
+  }
 }
 
 test "thinning takes from dense and sparse alike" {

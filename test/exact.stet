@@ -5,12 +5,13 @@ import random
 
 const tiny = 1e-9
 
-fn is_quick(name: Str, high: [F64], count: Size, ordinary_spacing: F64) -> Bool {
+fn is_quick(name: Str, high: [F64], count: Size, ordinary_spacing: F64, steps: [F64] = []) -> Bool {
   plan = Plan {
     low: List.filled(high.size, 0.0),
     high,
     min_spacing: tiny,
     max_spacing: ordinary_spacing,
+    steps,
   }
 
   // Taking turns shares a busy machine's delays between the two.
@@ -41,6 +42,8 @@ fn main() -> u8 {
     is_quick("a square", [1.0, 1.0], 100_000, 0.0025),
     is_quick("a flat box in 6 dimensions", [1.0, 1.0, 0.0, 0.0, 0.0, 0.0], 20_000, 0.0056),
     is_quick("a long box in 12 dimensions", List.filled(11, 1.0) + [160.0], 15_000, 1.0),
+    is_quick("every tile of a square", [199.0, 199.0], 40_000, 0.9, [1.0, 1.0]),
+    is_quick("rows that are far apart", [100.0, 1.0], 40_000, 0.00036, [5.0, 0.0]),
   ]
 
   if results.has(false) { 1 } else { 0 }
