@@ -124,3 +124,45 @@ test "a sparse start doesn't shut out a dense area" {
 
   expect scaled.scale > 5.0
 }
+
+test "points spread over a box with steps" {
+  steps: List<F64> =
+    each([0.01, 0.01], [0.1, 0.1], [0.125, 0.125], [0.125, 0.0], List.filled(6, 0.5))
+  expect_spread(Plan { ..cube(steps.size, 1.0, 1e-9), steps }, _ => true, _ => 1e-9)
+}
+
+test "a count that needs neighbouring tiles is shared out evenly" {
+  count = each(700, 1000, 1400)
+  scaled = fill_exactly(Plan { ..cube(2, 39.0, 1e-9), steps: [1.0, 1.0] }, count, each(1..=2))
+  expect scaled.points[0].spacing > 0.9
+  var quarters = [0; 4]
+  for point in scaled.points {
+    halves = point.position.map(x => if x < 20.0 { 0 } else { 1 })
+    quarters[2 * halves[0] + halves[1]] += 1
+  }
+
+  expect quarters.all(share => (4 * share - count).abs() < count / 6)
+}
+
+test "each row of a coarse axis gets its share, from random starts or a placed point" {
+  plan = Plan {
+    ..cube(2, 1.0, 1e-9),
+    low: [150.0, 0.0],
+    high: [250.0, 1.0],
+    steps: [5.0, 0.0],
+    placed: [[152.0, 0.5]],
+    start_attempts: each(0, 1000),
+  }
+
+  points = fill_exactly(plan, 210, each(1..=10)).points
+  for degrees in 150..=250 by 5 {
+    expect 7 <= points.count(point => point.position[0] == F64(degrees)) <= 13
+  }
+}
+
+test "one start is enough to fill every tile, and no more than that fit" {
+  plan = Plan { ..cube(2, 10.0, each(0.9, 1e-300)), steps: [1.0, 1.0], start_attempts: 1 }
+  seed = each(1..=10)
+  expect fill_exactly(plan, 121, seed) succeeds
+  expect fill_exactly(plan, 122, seed) fails :too_few_points(122, 121)
+}
