@@ -7,6 +7,7 @@
 
 pub module
 
+import ./src/grid
 import ./src/growth { Growth }
 import ./src/plan as plans
 import ./src/round { Round, Starts }
@@ -39,6 +40,10 @@ pub fn scatter<E>(
     every i in plan.placed.size..result.size {
       space.is_in_box(result[i].position, plan.low, plan.high)
     }
+  }
+
+  claim if succeeds {
+    every i in plan.placed.size..result.size { grid.is_on_steps(result[i].position, plan.steps) }
   }
 
   claim if succeeds {
@@ -111,6 +116,12 @@ pub fn scatter_exactly<E>(
   claim if succeeds {
     every i in plan.placed.size..result.points.size {
       space.is_in_box(result.points[i].position, plan.low, plan.high)
+    }
+  }
+
+  claim if succeeds {
+    every i in plan.placed.size..result.points.size {
+      grid.is_on_steps(result.points[i].position, plan.steps)
     }
   }
 

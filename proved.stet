@@ -2,6 +2,7 @@
 // passes any that a program could store, which may fail. The package's users can't import it.
 
 import ./poisson { Plan, Point, Problem, Scaled, scatter, scatter_exactly }
+import ./src/grid { is_on_steps }
 import ./src/space { is_in_box }
 
 pub data Stop { reason: Int }
@@ -13,16 +14,15 @@ pub data Caller {
 }
 
 pub fn scatter_for(caller: Caller, plan: Plan, edit state: List<Int>) -> List<Point> {
-  // The region is only asked about the box, and the spacing about the region and the placed points.
-  claim before ask_region(_, at) { is_in_box(at, plan.low, plan.high) }
+  // The region is only asked about rounded positions in the box, and the spacing about the region
+  // and the placed points.
+  claim before ask_region(_, at) {
+    is_in_box(at, plan.low, plan.high) and is_on_steps(at, plan.steps)
+  }
+
   claim before ask_spacing(_, at) {
     (any position in plan.placed { identical(position, at) })
       or (is_in_box(at, plan.low, plan.high) and caller.is_inside(at) returns true)
-  }
-
-  // A random number is only blamed if it was really drawn.
-  claim if fails Problem.bad_random_number(number) {
-    last ask_random(_, _) returned drawn and identical(drawn, number)
   }
 
   scatter(
@@ -40,12 +40,45 @@ pub fn scatter_exactly_for(
   count: Size,
   edit state: List<Int>,
 ) -> Scaled {
-  claim before ask_region(_, at) { is_in_box(at, plan.low, plan.high) }
+  claim before ask_region(_, at) {
+    is_in_box(at, plan.low, plan.high) and is_on_steps(at, plan.steps)
+  }
+
   claim before ask_spacing(_, at) {
     (any position in plan.placed { identical(position, at) })
       or (is_in_box(at, plan.low, plan.high) and caller.is_inside(at) returns true)
   }
 
+  scatter_exactly(
+    plan,
+    count,
+    at => ask_region(caller, at),
+    at => ask_spacing(caller, at),
+    () => ask_random(caller, edit state),
+  )
+}
+
+// A random number is only blamed if it was really drawn. This has a function of its own, since it
+// takes many times as long to prove beside the claims above.
+pub fn blame_in_scatter(caller: Caller, plan: Plan, edit state: List<Int>) -> List<Point> {
+  claim if fails Problem.bad_random_number(number) {
+    last ask_random(_, _) returned drawn and identical(drawn, number)
+  }
+
+  scatter(
+    plan,
+    at => ask_region(caller, at),
+    at => ask_spacing(caller, at),
+    () => ask_random(caller, edit state),
+  )
+}
+
+pub fn blame_in_scatter_exactly(
+  caller: Caller,
+  plan: Plan,
+  count: Size,
+  edit state: List<Int>,
+) -> Scaled {
   claim if fails Problem.bad_random_number(number) {
     last ask_random(_, _) returned drawn and identical(drawn, number)
   }

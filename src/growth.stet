@@ -36,6 +36,7 @@ pub type Growth {
   claim @is_finite or @index.points.size == @plan.placed.size
   claim @plan.makes_sense()
   claim identical(@bounds.low, @plan.low) and identical(@bounds.high, @plan.high)
+  claim identical(@grid.steps, @plan.steps)
   claim every point in @index.points { point.position.size == @plan.low.size }
 
   // The placed points come first, as they were given.
@@ -44,7 +45,10 @@ pub type Growth {
 
   claim if @limit is some(limit) { @index.points.size <= @plan.placed.size + limit }
 
-  // Each new point is in the box, and clear of all that came before it.
+  // Each new point is on the steps, in the box, and clear of all that came before it.
+  claim every id in @plan.placed.size..@index.points.size {
+    is_on_steps(@index.points[id].position, @plan.steps)
+  }
   claim every id in @plan.placed.size..@index.points.size {
     is_in_box(@index.points[id].position, @plan.low, @plan.high)
   }
@@ -71,6 +75,7 @@ pub fn Growth.new<E>(
   }
 
   claim if fails Problem(problem) { plan.has_cause_for(problem, spacing_at) }
+  claim if fails Problem(problem) { problem is not :bad_random_number(_) }
 
   bounds = plan.check()
   var extent = copy bounds
@@ -244,10 +249,10 @@ fn Growth.hop_around<E>(
 
   // A placed point may be clear of its own nearest multiples.
   if from != parent.position { _ = @try_add(from, is_inside, spacing_at) }
-  for axis in 0..from.size {
-    if not needs_hops(@grid.steps[axis], parent.spacing) { continue }
-    for sign in [-1.0, 1.0] {
-      @hop(parent, Hop { from, axis, sign }, is_inside, spacing_at, random)
+  for way in 0..2 * from.size {
+    hop = Hop { from, axis: way / 2, sign: if way % 2 == 0 { -1.0 } else { 1.0 } }
+    if needs_hops(@grid.steps[hop.axis], parent.spacing) {
+      @hop(parent, hop, is_inside, spacing_at, random)
     }
   }
 }
@@ -274,25 +279,30 @@ fn Growth.hop<E>(
   @grid.round(edit position)
   if not @bounds.spans(hop.axis, position[hop.axis]) { return }
 
-  for attempt in 0..@plan.attempts {
+  // Tries and moves share a loop, since each level of loops multiplies the time of proved.stet.
+  var distance = least_distance, misses = 0, moves = 0
+  while misses < @plan.attempts and moves < tries_per_heading {
     // The first try strays a little, so that no row copies the last. The second goes straight, as a
     // narrow passage may. The rest stray ever farther, in search of one that slants.
-    stray = match attempt {
+    stray = match misses {
       0 => parent.spacing / 2.0
-      else => 1.5 * F64(attempt - 1) / F64(@plan.attempts) * step
+      else => 1.5 * F64(misses - 1) / F64(@plan.attempts) * step
     }
 
     draws.near(edit position, hop.from, stray, @grid.inner, () => check_random(random()))
-    var distance = least_distance
-    for _ in 0..tries_per_heading {
-      position[hop.axis] = start + hop.sign * distance
-      @grid.round(edit position)
-      match @try_add(position, is_inside, spacing_at) {
-        :crowded(_, spacing) if parent.crowds(position, spacing) =>
-          distance = max(distance + step, spacing * (1.0 + check_random(random())))
-        :outside => break
-        :added(_) | :crowded(_, _) | :overflows | :full => return
+    position[hop.axis] = start + hop.sign * distance
+    @grid.round(edit position)
+    match @try_add(position, is_inside, spacing_at) {
+      :crowded(_, spacing) if parent.crowds(position, spacing) => {
+        distance = max(distance + step, spacing * (1.0 + check_random(random())))
+        moves += 1
       }
+      :outside => {
+        distance = least_distance
+        moves = 0
+        misses += 1
+      }
+      :added(_) | :crowded(_, _) | :overflows | :full => return
     }
   }
 }
