@@ -1,7 +1,7 @@
 # Notes
 
 ## Open questions about the spec
-- Is it right that rule 5 measures a passage in steps, where a step is larger than the spacing? A passage that's three spacings wide may then hold no multiple at all, so rules 1 and 12 leave growth no point to go by. I took it so. Random starts still reach what lies beyond.
+- Is it right that rule 5 measures a passage in steps, where a step is larger than the spacing? A passage that's three spacings wide may then hold multiples only far apart, or none at all, so rules 1 and 12 leave growth no points to go by. I took it so: it needs three steps, unless it runs along an axis with a row of multiples in it. Random starts can still reach what lies beyond.
 - Is it right that the 95% of rule 9 is of the positions that are on the steps? With a step of 5 and a stretched spacing of 0.1, no points that keep rule 12 could cover the rest. I took it so.
 
 ## Rules that must always hold
@@ -45,4 +45,4 @@ Rules 1 to 11 hold with steps too, of the rounded points. See the open questions
 - A position is rounded before it's tested, so the region and spacing functions only see rounded positions, and placed points. Those are never rounded.
 - A position in the box whose nearest multiple is outside it goes to the nearest one inside. If an axis has no multiple in the box, there are no new points.
 - For a step that a float can't hold exactly, a face that's within rounding of a multiple counts as that multiple. So steps of 0.1 reach a face at 0.3. A step counts as exact if it has at most 33 significant bits.
-- Growth goes from one multiple to the next however small the spacing is, so it can cross a gap in the region of about two steps.
+- Growth goes from one multiple to the next however small the spacing is, so it can cross a gap in the region that lies between two multiples, and may move up to a step and a half sideways as it does.

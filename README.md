@@ -1,5 +1,5 @@
 # poisson
-Scatters points so that they look natural and never crowd, in any region and any number of dimensions, by Bridson's method. The spacing can vary from place to place, some points can be there already, and the random numbers are yours. `scatter` fills a region at your spacing, and `scatter_exactly` spreads a given number of points over it.
+Scatters points so that they look natural and never crowd, in any region and any number of dimensions, by Bridson's method. The spacing can vary from place to place, some points can be there already, new ones can be rounded to steps, and the random numbers are yours. `scatter` fills a region at your spacing, and `scatter_exactly` spreads a given number of points over it.
 
 Add it to a Stet program with `stet add PATH/TO/THIS/FOLDER me/poisson`.
 
@@ -41,6 +41,7 @@ demo/main.stet plants a forest around a village. `stet build demo/main.stet -o t
 | `placed` | Points that are already there. They may crowd each other, and lie outside the region or the box. |
 | `attempts` | Growth from a point stops after this many misses in a row: 30 by default. More leaves fewer gaps. |
 | `start_attempts` | How many random positions are tried as further starting points: 1,000 by default. With 0, the scatter only grows from `placed`. |
+| `steps` | A step for each axis, which new points are rounded to (see below). A step of 0 leaves its axis free. The default, an empty list, leaves them all free. |
 
 - `is_inside` is only asked about positions in the box. `spacing_at` is asked about positions in the region, and about every placed point. Each should give the same answer whenever it's asked about the same position.
 - `random` returns numbers that are at least 0 and less than 1.
@@ -82,8 +83,41 @@ fn main() {
 - A count of 0 returns the placed points, with scale 1.
 - The call makes several scatters, so it may ask about a position more than once. The new points aren't shuffled, so ask for fewer in place of cutting the list.
 
+## Steps
+An oven is set in steps of 5 degrees, though its timer takes any value. For trees on whole tiles, the steps would be `[1.0, 1.0]`. They work in both calls.
+
+```stet
+import me/poisson
+import random
+
+fn main() {
+  var rng = random.new(7)
+  plan = poisson.Plan {
+    low: [150.0, 10.0],
+    high: [250.0, 90.0],
+    min_spacing: 1.0,
+    max_spacing: 1.0,
+    steps: [5.0, 0.0],
+  }
+
+  trials = poisson.scatter_exactly(plan, 30, _ => true, _ => 1.0, () => rng.float())
+  for trial in trials.points {
+    Console.print("{trial.position[0]} degrees for {trial.position[1]} minutes")
+  }
+}
+```
+
+- A new point's coordinate is rounded to the nearest whole multiple of its step that's in the box. Multiples are counted from zero, and zero is never -0. If an axis has no multiple in the box, there are no new points.
+- The multiple is exact for steps such as 1, 5 and 0.25. For one such as 0.1 it's right to within floating-point rounding, so a face at 0.3 counts. A step that's too fine to make a difference to a coordinate leaves it as it is.
+- A position is rounded before it's tested, so the box, the region and the spacings hold of the points that you get. Placed points are never rounded.
+- Points have to be *more* than a spacing apart. To allow neighbouring tiles, use a spacing below the step. Growth goes from tile to tile however small that is.
+- With `scatter_exactly`, the 95% that's covered is of the positions that are on the steps.
+- A list that isn't empty needs one step for each axis, each finite and not negative. Otherwise the call fails with `bad_steps`, even with a count of 0.
+
 ## Narrow regions
-Growth follows a passage that's at least **three spacings wide**, counting the largest spacing nearby. In a narrower one most tries land outside, so growth can stop partway, although the region is connected. The same goes for growth from the tip of a sharp corner. The rest is then filled only if a random start lands in it. A thin *box* has no such limit, since steps are kept inside it.
+Growth follows a passage that's at least **three spacings wide**, counting the largest spacing nearby. In a narrower one most tries land outside, so growth can stop partway, although the region is connected. The same goes for growth from the tip of a sharp corner. The rest is then filled only if a random start lands in it. A thin *box* has no such limit, since tries are kept inside it.
+
+Where a step is larger than the spacing, a passage should be **three steps wide**, since a narrower one may hold few multiples or none. One that runs along an axis, with a row of multiples in it, still only needs three spacings.
 
 This is how many spacings growth went for each time that it stopped, along a straight, round passage with the default 30 attempts. bench/narrow.stet measures it.
 
@@ -99,7 +133,7 @@ More dimensions may need more width. For a narrower region, raise `attempts`: wi
 ## Speed
 Time is roughly linear in the points, and memory doesn't depend on the size of the box. On one core, bench/main.stet took about 6 µs a point in a plane (for 9,000 points or 900,000), 12 µs in 3 dimensions and 40 µs in 6. In many more, it's still linear in a box that's made longer on one axis: in 12 dimensions, with eleven of them one spacing wide, 15,000 points took 0.6 s and 30,000 took 1.4 s. But a cube there is only a spacing or two wide and most points are neighbours, so time is closer to quadratic: in 12 dimensions, 2,000 points took 0.2 s and 8,000 took 3 s.
 
-An exact count's time and memory follow the points returned, however tiny the spacing or however large the count. A large one usually takes two to four times as long as an ordinary scatter of its size: 100,000 points in a square took about 2 s. It's nearer ten times if nearly all the points are placed ones, or the region is a speck in its box or a great many islands.
+An exact count's time and memory follow the points returned, however tiny the spacing or however large the count. A large one usually takes two to four times as long as an ordinary scatter of its size: 100,000 points in a square took about 2 s. It's nearer ten times if nearly all the points are placed ones, or the region is a speck in its box or a great many islands. With a step on every axis, the number of points that fit rises in jumps, and a count that's just past one also takes about ten times. One that needs the very last tile, beside a placed point that's off the steps, took about twenty.
 
 ## What's proved
 These hold in any dimension, whatever the random numbers, if `is_inside` and `spacing_at` depend only on the position.
@@ -119,9 +153,10 @@ Of every call of `scatter_exactly` that returns:
 - The plan made sense, and what `spacing_at` gives at each point is within its limits.
 
 Of every call of either:
+- On an axis with a step, each new point that's returned is a whole number times that step, in floating point, and isn't -0. That's exact for a step of at most 33 significant bits, and to 15 digits for any other. It says nothing of a coordinate that's 2^53 steps or more from zero.
 - Only `scatter_exactly` fails with `too_few_points`. That has the count that was asked for and a smaller one, which is what its last scatter found, at scale 1 and without reaching its limit on points.
 - It only fails with another `Problem` if the plan makes no sense, if `spacing_at` gave the spacing that's reported and that's outside the limits, or if `random` just gave the number that's reported and that's out of range.
-- `is_inside` is only asked about the box, and `spacing_at` about the region and the placed points.
+- `is_inside` is only asked about positions that are in the box and on the steps, and `spacing_at` about the region and the placed points.
 
 The compiler also checks that the package reads no clock and no random numbers of its own.
 
@@ -135,6 +170,9 @@ The proofs are made for any three functions that use no port, whether or not the
 - That it ends without a panic, in roughly linear time. A point's work is counted, and large scatters are timed, in 2, 3 and 5 dimensions, in a long box of 12, and in a plane with spacings from 1 to 100. A forest around a clearing of 250 spacings is timed too.
 - That bad random numbers are refused, and that a bad spacing is refused even at a position that isn't kept. Each number and spacing is checked on every call.
 - That a failure names the right axis or placed point, and that a failure of one of your functions stops the scatter.
+- That rounding picks the nearest multiple, that every multiple in the box can turn up, and that a step that's too fine changes nothing.
+- That no steps, or steps of 0, give what the package gave before it had steps. Four plans are compared with recorded answers.
+- That growth crosses steps of any size, and that an exact count spreads over tiles and rows, in good time.
 
 Of `scatter_exactly`, these are only tested too:
 - That it succeeds when there's room, that the scale is nearly the largest, and that the points cover the region in the right proportions. That's tested in boxes of 1 to 10 dimensions, a ring, a corner of a box in 6 dimensions, and across jumps and slopes of spacing.
