@@ -8,6 +8,8 @@ const too_many_steps = 9_007_199_254_740_992.0
 pub type Grid {
   // One for each axis, or none at all. An axis whose step is 0 is free.
   pub readonly steps: List<F64>,
+  // Whether any axis has a step. Growth tests this first, to keep its speed when none has.
+  pub readonly has_steps: Bool,
   bounds: Bounds,
   // The box, drawn in to its outermost multiples. This is the room that growth really has.
   pub readonly inner: Bounds,
@@ -29,7 +31,7 @@ pub fn Grid.new(steps: [F64], bounds: Bounds) -> Grid {
     }
   }
 
-  Grid { steps, bounds, inner }
+  Grid { steps, has_steps: steps.any(step => step != 0.0), bounds, inner }
 }
 
 // Moves each coordinate to the nearest multiple of its step, but never out of the box.
@@ -59,6 +61,7 @@ pub fn Grid.contains(self, position: [F64]) -> Bool {
 // the spacing. Rounding would undo most moves on those, so they're left to hops.
 pub fn Grid.flatten(self, edit heading: [F64], spacing: F64) {
   @inner.flatten(edit heading, spacing)
+  if not @has_steps { return }
   for axis, step in @steps {
     if step > spacing { heading[axis] = 0.0 }
   }

@@ -158,7 +158,7 @@ pub fn Growth.spread<E>(
     id = @active.swap_remove(draws.choice(@active.size, check_random(random())))
     parent = copy @index.points[id]
     @surround(parent, is_inside, spacing_at, random)
-    @hop_around(parent, is_inside, spacing_at, random)
+    if @grid.has_steps { @hop_around(parent, is_inside, spacing_at, random) }
   }
 }
 
@@ -201,7 +201,7 @@ fn Growth.surround<E>(
     var distance = parent.spacing * origin.rest_of(stretch)
     for _ in 0..tries_per_heading {
       @grid.inner.step(edit position, origin.position, heading, distance)
-      @grid.round(edit position)
+      if @grid.has_steps { @grid.round(edit position) }
       if blockers.cover(position) { break }
       match @try_add(position, is_inside, spacing_at) {
         :added(id) => {
