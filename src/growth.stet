@@ -280,8 +280,8 @@ fn Growth.hop<E>(
   if not @bounds.spans(hop.axis, position[hop.axis]) { return }
 
   // Tries and moves share a loop, since each level of loops multiplies the time of proved.stet.
-  var distance = least_distance, misses = 0, moves = 0
-  while misses < @plan.attempts and moves < tries_per_heading {
+  var distance = least_distance, stretch = 1.0, misses = 0, moves = 0
+  while misses < @plan.attempts {
     // The first try strays a little, so that no row copies the last. The second goes straight, as a
     // narrow passage may. The rest stray ever farther, in search of one that slants.
     stray = match misses {
@@ -294,16 +294,19 @@ fn Growth.hop<E>(
     @grid.round(edit position)
     match @try_add(position, is_inside, spacing_at) {
       :crowded(_, spacing) if parent.crowds(position, spacing) => {
-        distance = max(distance + step, spacing * (1.0 + check_random(random())))
+        // A try keeps one stretch. Fresh ones would average out, too small for the worst slope.
+        if moves == 0 { stretch = 1.0 + check_random(random()) }
+        distance = max(distance + step, spacing * stretch)
         moves += 1
+        if moves < tries_per_heading { continue }
       }
-      :outside => {
-        distance = least_distance
-        moves = 0
-        misses += 1
-      }
+      :outside => {}
       :added(_) | :crowded(_, _) | :overflows | :full => return
     }
+
+    distance = least_distance
+    moves = 0
+    misses += 1
   }
 }
 

@@ -261,11 +261,8 @@ test "growth doesn't hop over a wall of tiles" {
   expect scatter(plan, at => at[0] != 10.0, _ => 0.1, () => rng.float()).size == 10 * 21
 }
 
-test "growth climbs from spacings below the step to far larger ones" (seed: u32) {
-  var rng = random.new(seed)
-  dimensions = rng.between(1, 3)
-  slope = [0.5, 0.999, 1.0, 1.1, 10.0, 1e6][rng.below(6)]
-  top = 10.0.powi(rng.between(0, 12))
+// Grows from a corner where the spacing is below the step, up a slope to a spacing of `top`.
+fn expect_climb_on_tiles(dimensions: Size, slope: F64, top: F64, edit rng: random.Rng) {
   plan = Plan {
     ..cube(dimensions, 6.0 * top + 6.0, 0.01, top),
     steps: List.filled(dimensions, 1.0),
@@ -279,4 +276,18 @@ test "growth climbs from spacings below the step to far larger ones" (seed: u32)
   )
 
   expect has_point_near(points, plan.high, 3.0 * top)
+}
+
+test "growth climbs from spacings below the step to far larger ones" (seed: u32) {
+  var rng = random.new(seed)
+  dimensions = rng.between(1, 3)
+  slope = [0.5, 0.999, 1.0, 1.1, 10.0, 1e6][rng.below(6)]
+  top = 10.0.powi(rng.between(0, 12))
+  expect_climb_on_tiles(dimensions, slope, top, edit rng)
+}
+
+// A slope of 1 takes the most moves. A hop once gave up for good when it ran out of them.
+test "hops climb the slowest slope, up to a trillion steps" {
+  var rng = random.new(each(1..=10))
+  expect_climb_on_tiles(each(1..=3), each(1.0, 1.1), 1e12, edit rng)
 }
