@@ -155,6 +155,9 @@ pub fn Growth.spread<E>(
   claim if fails Problem(problem) { (old @plan).has_cause_for(problem, spacing_at) }
 
   while not @active.is_empty() and not @is_full() {
+    // The proofs in proved.stet get stuck without this.
+    invariant @is_finite == every point in @index.points { point.spacing.is_finite() }
+
     id = @active.swap_remove(draws.choice(@active.size, check_random(random())))
     parent = copy @index.points[id]
     @surround(parent, is_inside, spacing_at, random)
