@@ -143,7 +143,7 @@ Of every call of `scatter` that returns:
 - Every new point is farther from every other point than the larger of their two spacings, which are the ones that `spacing_at` gives. That's by Pythagoras's rule in floating point.
 - The placed points come back first, in order and unchanged.
 - The plan made sense, and every point's spacing is within its limits.
-- Exactly `start_attempts` starts were tried, and a start is only turned down if it's outside the box or the region, or too close to a point.
+- Exactly `start_attempts` starts were tried, and a start is only turned down if, once it's rounded, it's outside the box or the region, off the steps, or too close to a point.
 - Each point that was grown from drew at least `attempts` directions, and that many again after each point that it added. That those are then tried is only tested.
 
 Of every call of `scatter_exactly` that returns:
@@ -153,7 +153,7 @@ Of every call of `scatter_exactly` that returns:
 - The plan made sense, and what `spacing_at` gives at each point is within its limits.
 
 Of every call of either:
-- On an axis with a step, each new point that's returned is a whole number times that step, in floating point, and isn't -0. That's exact for a step of at most 33 significant bits, and to 15 digits for any other. It says nothing of a coordinate that's 2^53 steps or more from zero.
+- On an axis with a step, each new point that's returned is a whole number times that step, in floating point, and isn't -0. That's exact for a step of at most 33 significant bits, and to 15 digits for any other. It says nothing of a coordinate that's 2^53 steps or more from zero. The rule is checked on every position, and one that fails is turned down. The rounding itself is only tested.
 - Only `scatter_exactly` fails with `too_few_points`. That has the count that was asked for and a smaller one, which is what its last scatter found, at scale 1 and without reaching its limit on points.
 - It only fails with another `Problem` if the plan makes no sense, if `spacing_at` gave the spacing that's reported and that's outside the limits, or if `random` just gave the number that's reported and that's out of range.
 - `is_inside` is only asked about positions that are in the box and on the steps, and `spacing_at` about the region and the placed points.
@@ -172,7 +172,7 @@ The proofs are made for any three functions that use no port, whether or not the
 - That a failure names the right axis or placed point, and that a failure of one of your functions stops the scatter.
 - That rounding picks the nearest multiple, that every multiple in the box can turn up, and that a step that's too fine changes nothing.
 - That no steps, or steps of 0, give what the package gave before it had steps. Four plans are compared with recorded answers.
-- That growth crosses steps of any size, and that an exact count spreads over tiles and rows, in good time.
+- That growth crosses steps of any size and climbs slopes of spacing on them, and that an exact count spreads over tiles and rows, in good time.
 
 Of `scatter_exactly`, these are only tested too:
 - That it succeeds when there's room, that the scale is nearly the largest, and that the points cover the region in the right proportions. That's tested in boxes of 1 to 10 dimensions, a ring, a corner of a box in 6 dimensions, and across jumps and slopes of spacing.
