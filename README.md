@@ -136,31 +136,34 @@ Time is roughly linear in the points, and memory doesn't depend on the size of t
 An exact count's time and memory follow the points returned, however tiny the spacing or however large the count. A large one usually takes two to four times as long as an ordinary scatter of its size: 100,000 points in a square took about 2 s. It's nearer ten times if nearly all the points are placed ones, or the region is a speck in its box or a great many islands. With a step on every axis, the number of points that fit rises in jumps, and a count that's just past one also takes about ten times. One that needs the very last tile, beside a placed point that's off the steps, took about twenty.
 
 ## What's proved
-These hold in any dimension, whatever the random numbers, if `is_inside` and `spacing_at` depend only on the position.
+These hold in any dimension, whatever the random numbers. Your three functions may fail, but must use no port, and `is_inside` and `spacing_at` must depend only on the position (proved.stet).
 
-Of every call of `scatter` that returns:
-- Every new point is in the box and passes `is_inside`.
-- Every new point is farther from every other point than the larger of their two spacings, which are the ones that `spacing_at` gives. That's by Pythagoras's rule in floating point.
+The proofs don't say that a call ends or doesn't panic, that `scatter` finds any points, or that `scatter_exactly` succeeds when there's room.
+
+When either call returns:
 - The placed points come back first, in order and unchanged.
-- The plan made sense, and every point's spacing is within its limits.
-- Exactly `start_attempts` starts were tried, and a start is only turned down if, once it's rounded, it's outside the box or the region, off the steps, or too close to a point.
-- Each point that was grown from drew at least `attempts` directions, and that many again after each point that it added. That those are then tried is only tested.
+- Every new point is in the box and passes `is_inside`.
+- Every new point is farther from every other point than the larger of their two spacings, by Pythagoras's rule in floating point.
+- The plan is valid, and what `spacing_at` gives at each point is within the plan's limits.
+- On an axis with a step, every new point is a whole number times that step, and isn't -0. That's checked on every position, and one that fails is turned down. The rounding itself is only tested.
+  - It's exact for a step of at most 33 significant bits, such as 1, 5 or 0.25, wherever a float can hold the multiple. Otherwise it's right to 15 digits.
+  - Nothing is proved of a coordinate that's 2^53 steps or more from zero.
 
-Of every call of `scatter_exactly` that returns:
-- The placed points come back first, in order and unchanged, and then exactly `count` new ones, each of which is in the box and passes `is_inside`.
-- The scale is finite and at least 1, and is 1 for a count of 0. Every point's spacing is the scale times what `spacing_at` gives there, is finite, and is never less than what it gives.
-- Every new point is farther from every other point than the larger of those two stretched spacings, by the same rule in floating point.
-- The plan made sense, and what `spacing_at` gives at each point is within its limits.
+When `scatter` returns:
+- Every point's spacing is what `spacing_at` gives there.
+- Exactly `start_attempts` starts were tried. One is only turned down if, once it's rounded, it's outside the box or the region, off the steps, or too close to a point. "Too close" is only proved to mean within the larger spacing on every axis. That the starts fall all over the box is only tested.
+- Each point that was grown from drew at least `attempts` directions, and that many again after each point that it added. That those are then tried, and that every new point is grown from, is only tested.
 
-Of every call of either:
-- On an axis with a step, each new point that's returned is a whole number times that step, in floating point, and isn't -0. That's exact for a step of at most 33 significant bits, and to 15 digits for any other. It says nothing of a coordinate that's 2^53 steps or more from zero. The rule is checked on every position, and one that fails is turned down. The rounding itself is only tested.
-- Only `scatter_exactly` fails with `too_few_points`. That has the count that was asked for and a smaller one, which is what its last scatter found, at scale 1 and without reaching its limit on points.
-- It only fails with another `Problem` if the plan makes no sense, if `spacing_at` gave the spacing that's reported and that's outside the limits, or if `random` just gave the number that's reported and that's out of range.
-- `is_inside` is only asked about positions that are in the box and on the steps, and `spacing_at` about the region and the placed points.
+When `scatter_exactly` returns:
+- There are exactly `count` new points.
+- The scale is finite and at least 1, and is 1 for a count of 0. That it's nearly the largest isn't proved.
+- Every point's spacing is the scale times what `spacing_at` gives there. It's finite, and never less than what `spacing_at` gives.
 
-The compiler also checks that the package reads no clock and no random numbers of its own.
+When a call fails with a `Problem`:
+- Only `scatter_exactly` fails with `too_few_points`. It reports the count that you asked for, and the smaller number that its last scatter found, at scale 1.
+- Any other `Problem` has a real cause: the plan isn't valid, or the spacing or random number that's reported came from your function and is out of range. That it names the right fault in a plan is only tested.
 
-The proofs are made for any three functions that use no port, whether or not they can fail (proved.stet). They don't say that a call ends or doesn't panic, or that `scatter` finds any points, or that `scatter_exactly` succeeds when there's room.
+In every call, `is_inside` is only asked about positions that are in the box and on the steps, and `spacing_at` only about the region and the placed points. The compiler also checks that the package reads no clock and no random numbers of its own.
 
 ## What's only tested
 - That points are far enough apart in exact arithmetic too. The distance test has a margin for rounding.
