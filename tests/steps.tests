@@ -3,7 +3,7 @@
 import math
 import random
 import ./helpers { checked_exactly, cube, expect_rules, fill, fill_exactly }
-import /poisson { Plan, Problem, scatter }
+import /poisson { Plan, Point, Problem, scatter }
 
 test "bad steps are refused by both calls, whatever the count" {
   steps: List<F64> = each(
@@ -141,4 +141,30 @@ test "steps work at the ends of the floats' range" {
   expect not points.is_empty()
   expect_rules(plan, points, _ => true, _ => spacing)
   _ = fill_exactly(plan, points.size.ceil_div(2))
+}
+
+fn new_positions(plan: Plan, points: [Point]) -> List<List<F64>> {
+  points[plan.placed.size..].map(point => point.position).sorted()
+}
+
+test "a map whose faces are halfway between tiles gets every tile" {
+  plan = Plan { ..cube(2, 9.5, 0.5, 0.5), low: [-0.5, -0.5], steps: [1.0, 1.0] }
+  tiles: List<List<F64>> = List.filled_by(100, i => [F64(i / 10), F64(i % 10)])
+  seed = each(1..=100)
+  expect new_positions(plan, fill(plan, seed)) == tiles
+  expect new_positions(plan, fill_exactly(plan, 100, seed).points) == tiles
+  expect fill_exactly(plan, 101, seed) fails :too_few_points(101, 100)
+}
+
+test "a line whose ends are halfway between multiples gets every multiple" {
+  (low, high, step, spacing, first, count) = each(
+    (-9.5, 0.5, 1.0, 0.5, -9.0, 10),
+    (-2.5, 52.5, 5.0, 1.0, 0.0, 11),
+    (0.15, 0.55, 0.1, 0.01, 0.2, 4),
+  )
+
+  plan = Plan { ..cube(1, high, spacing, spacing), low: [low], steps: [step] }
+  positions = new_positions(plan, fill(plan, each(1..=100)))
+  expect positions.size == count
+  for i, at in positions { expect at[0].is_near(first + F64(i) * step, 1e-15) }
 }
