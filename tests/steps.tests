@@ -168,3 +168,33 @@ test "a line whose ends are halfway between multiples gets every multiple" {
   expect positions.size == count
   for i, at in positions { expect at[0].is_near(first + F64(i) * step, 1e-15) }
 }
+
+// Lengths are drawn as whole twentieths of a step, so the right answer takes no floats. A step is
+// one of these numbers of thousandths.
+const units = [10, 100, 200, 250, 300, 700, 1000, 2500, 5000]
+
+// The float that a caller would get by typing the length.
+fn in_units(twentieths: Int, unit: Int) -> F64 { F64(twentieths * unit) / 20_000.0 }
+
+fn whole_steps(plan: Plan, points: [Point]) -> List<List<F64>> {
+  new_positions(plan, points).map(at => at.map(x => (x / plan.steps[0]).round()))
+}
+
+test "every multiple in a box gets a point, wherever the faces are" (seed: u32) {
+  var rng = random.new(seed)
+  unit = units[rng.below(units.size)]
+  near = 20 * [0, 0, rng.between(-50, 50), rng.between(-1_000_000, 1_000_000)][rng.below(4)]
+  for low in near - 40..near + 20 {
+    high = low + rng.below(100)
+    plan = Plan {
+      ..cube(1, in_units(high, unit), 1e-4, 1e-4),
+      low: [in_units(low, unit)],
+      steps: [in_units(20, unit)],
+      start_attempts: 1,
+    }
+
+    first = -(-low).floor_div(20)
+    all: List<List<F64>> = List.filled_by(high.floor_div(20) + 1 - first, i => [F64(first + i)])
+    expect whole_steps(plan, fill(plan, seed)) == all
+  }
+}
