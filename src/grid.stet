@@ -21,13 +21,15 @@ pub fn Grid.new(steps: [F64], bounds: Bounds) -> Grid {
   var inner = copy bounds
   for axis, step in steps {
     if step == 0.0 { continue }
-    first = first_multiple_from(bounds.low[axis], step)
-    last = without_minus_zero(-first_multiple_from(-bounds.high[axis], step))
+    (low, high) = (bounds.low[axis], bounds.high[axis])
+    first = first_multiple_from(low, step)
+    last = without_minus_zero(-first_multiple_from(-high, step))
 
-    // Otherwise the box has no multiple, and `contains` turns down all of it.
-    if first <= last {
-      inner.low[axis] = first
-      inner.high[axis] = last
+    // Otherwise the box has no multiple, and `contains` turns down all of it. If its only one is a
+    // face, rounding may put that just outside the box as seen from the other face.
+    if first <= high or low <= last {
+      inner.low[axis] = if first <= high { first } else { last }
+      inner.high[axis] = if low <= last { last } else { first }
     }
   }
 
@@ -76,7 +78,7 @@ fn nearest_multiple(x: F64, step: F64) -> F64 {
 fn first_multiple_from(x: F64, step: F64) -> F64 {
   if is_on_step(x, step) { return x }
   nearest = nearest_multiple(x, step)
-  if nearest >= x { nearest } else { nearest_multiple(x + step, step) }
+  if nearest >= x { nearest } else { without_minus_zero(((x / step).round() + 1.0) * step) }
 }
 
 fn without_minus_zero(x: F64) -> F64 {

@@ -29,6 +29,13 @@ test "a multiple of a step such as 0.1 is reached, even on a face" {
   }
 }
 
+test "a box's only multiple is reached if it's a face, whichever way that was rounded" {
+  // 3 * 0.1 is just over 0.3, and 3 * 0.7 is just under 2.1.
+  (step, face) = each((0.1, 0.3), (0.7, 2.1))
+  expect rounded(face + 0.3 * step, step, face, face + 0.8 * step) is not none
+  expect rounded(face - 0.3 * step, step, face - 0.8 * step, face) is not none
+}
+
 test "a face that just misses a multiple of an exact step isn't one" {
   step = each(1.0, 5.0, 0.25)
   face = (3.0 * step).nextafter(0.0)
