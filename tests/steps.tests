@@ -198,3 +198,28 @@ test "every multiple in a box gets a point, wherever the faces are" (seed: u32) 
     expect whole_steps(plan, fill(plan, seed)) == all
   }
 }
+
+// Whether any two points are this many steps apart, in either order of the axes.
+fn has_pair(plan: Plan, points: [Point], along: Int, across: Int) -> Bool {
+  tiles =
+    Set.of(whole_steps(plan, points).map(at => (at[0].to_int_clamped(), at[1].to_int_clamped())))
+  tiles.any(((x, y)) => {
+    [(along, across), (along, -across), (across, along), (across, -along)].any(((right, up)) => {
+      tiles.has((x + right, y + up))
+    })
+  })
+}
+
+test "on tenths, points that are just a spacing apart are turned down, even far from zero" {
+  low = each(0.0, 1000.0)
+  seed = each(1..=5)
+  spacing = each(0.1, 0.5, 0.099)
+  plan = Plan { ..cube(2, low + 10.0, spacing, spacing), low: [low, low], steps: [0.1, 0.1] }
+  points = fill(plan, seed)
+  if spacing == 0.1 { expect not has_pair(plan, points, 1, 0) }
+  if spacing == 0.5 {
+    expect not has_pair(plan, points, 5, 0) and not has_pair(plan, points, 3, 4)
+  }
+
+  if spacing == 0.099 { expect points.size == 10_201 }
+}
