@@ -33,7 +33,7 @@ Rules 1 to 11 hold with steps too, of the rounded points. See the open questions
 - Random starts are tried even if there are pre-placed points. `start_attempts: 0` turns them off, and growth is then only from placed points, in both calls.
 - A pre-placed point's spacing is whatever the spacing function gives there, even outside the region or the box, and it has to be within the limits.
 - The default is 30 attempts, although growth can then stop partway along a passage that's less than three spacings wide.
-- A position that's exactly a spacing from another point, or within rounding of that, is turned down.
+- A position that's exactly a spacing from another point, or within rounding of that, is turned down. Between two multiples of a step the distance is counted in whole steps, so that holds in any unit, and far from zero.
 - A plan needs at least one dimension, a finite width on each axis, finite limits with 0 < min <= max, and finite pre-placed points.
 - Growth crosses from a dense area to a sparse one, even where the spacing jumps or rises steeply, by a factor of up to a trillion.
 - On an axis where the box is less than four spacings wide, growth leans toward the wider axes. In a long box, a step that's too large for such an axis wraps around on it. A placed point that's outside the box on such an axis, and less than two spacings from it, grows from the box's nearest point, and the way there counts as part of each step.

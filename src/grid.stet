@@ -1,6 +1,6 @@
 // The positions that a plan's steps allow.
 
-import ./space { Bounds }
+import ./space { Bounds, Point, is_within }
 
 // This many steps from zero, there's a multiple between any two floats.
 const too_many_steps = 9_007_199_254_740_992.0
@@ -66,6 +66,39 @@ pub fn Grid.flatten(self, edit heading: [F64], spacing: F64) {
   if not @has_steps { return }
   for axis, step in @steps {
     if step > spacing { heading[axis] = 0.0 }
+  }
+}
+
+// Whether a point at this position would be too close to that one, as floats or as the caller
+// counts. A float can't hold 1000.1, so the gap from 1000 comes out as a little more than 0.1.
+pub fn Grid.crowds(self, point: Point, position: [F64], spacing: F64) -> Bool {
+  if point.crowds(position, spacing) { return true }
+  if not @has_steps { return false }
+  gaps = List.filled_by(position.size, axis => {
+    counted_gap(point.position[axis], position[axis], @steps[axis])
+  })
+
+  is_within(gaps, List.filled(gaps.size, 0.0), max(point.spacing, spacing))
+}
+
+// At least as much as rounding this position to the steps can add to a distance from it.
+pub fn Grid.doubt(self, position: [F64]) -> F64 {
+  var doubt = 0.0
+  for axis, step in @steps {
+    doubt = doubt.hypot(min(1e-14 * position[axis].abs(), step / 2.0))
+  }
+
+  doubt
+}
+
+// The distance between two coordinates, less what rounding may have added to it.
+fn counted_gap(a: F64, b: F64, step: F64) -> F64 {
+  (gap, rounding) = ((a - b).abs(), 2.0 * F64.epsilon())
+  if step == 0.0 { return gap }
+  if is_on_step(a, step) and is_on_step(b, step) {
+    nearest_multiple(gap, step) * (1.0 - rounding)
+  } else {
+    max(gap - rounding * max(a.abs(), b.abs()), 0.0)
   }
 }
 

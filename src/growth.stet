@@ -212,8 +212,9 @@ fn Growth.surround<E>(
           misses = 0
           break
         }
-        :crowded(_, spacing) if spacing * stretch > distance and parent.crowds(position, spacing) =>
-          distance = spacing * stretch
+        :crowded(_, spacing)
+          if spacing * stretch > distance and @grid.crowds(parent, position, spacing) =>
+            distance = spacing * stretch
         :crowded(id, _) => {
           blockers.add(@index.points[id])
           break
@@ -296,7 +297,7 @@ fn Growth.hop<E>(
     position[hop.axis] = start + hop.sign * distance
     @grid.round(edit position)
     match @try_add(position, is_inside, spacing_at) {
-      :crowded(_, spacing) if parent.crowds(position, spacing) => {
+      :crowded(_, spacing) if @grid.crowds(parent, position, spacing) => {
         // A try keeps one stretch. Fresh ones would average out, too small for the worst slope.
         if moves == 0 { stretch = 1.0 + check_random(random()) }
         distance = max(distance + step, spacing * stretch)
@@ -336,7 +337,7 @@ pub fn Growth.try_add<E>(
 
   claim if succeeds and result is :crowded(id, _) {
     id < @index.points.size
-      and @index.points[id].crowds(position, @stretch.apply(spacing_at(position)))
+      and @grid.crowds(@index.points[id], position, @stretch.apply(spacing_at(position)))
   }
 
   claim if succeeds and result is :overflows {
@@ -359,10 +360,25 @@ pub fn Growth.try_add<E>(
   spacing = @stretch.apply(@plan.check_spacing(position, spacing_at(position)))
   if not (@is_finite and spacing.is_finite()) { return :overflows }
   if @index.find_crowding(position, spacing) is some(other) { return :crowded(other, spacing) }
+  if @find_tie(position, spacing) is some(other) { return :crowded(other, spacing) }
   id = @index.points.size
   @active.push(id)
   @index.add(Point { position, spacing })
   :added(id)
+}
+
+// Returns the id of a point that's too close on the steps, though it may be clear as floats go.
+fn Growth.find_tie(self, position: [F64], spacing: F64) -> Size? {
+  claim if result is some(id) {
+    id < @index.points.size and @grid.crowds(@index.points[id], position, spacing)
+  }
+
+  if not @grid.has_steps { return none }
+  for id in @index.find_near(position, spacing, @grid.doubt(position)) {
+    if @grid.crowds(@index.points[id], position, spacing) { return id }
+  }
+
+  none
 }
 
 // Whether each point has the caller's spacing, and each new one is in the caller's region.

@@ -4,7 +4,7 @@
 // whose searches visit 3^dimensions cells or more. A leaf is cut through the middle of its cell,
 // and not at its median, so the tree stays shallow although points arrive in order of distance.
 
-import ./space { Bounds, Point }
+import ./space { Bounds, Point, is_within }
 
 const leaf_capacity = 16
 
@@ -52,6 +52,14 @@ pub fn Index.find_crowding(self, position: [F64], spacing: F64) -> Size? {
   @root.find_crowding(@points, position, spacing)
 }
 
+// Returns the ids of all the points that are too close to this position, or would be if the
+// spacings were larger by the margin, and by their own rounding.
+pub fn Index.find_near(self, position: [F64], spacing: F64, margin: F64) -> List<Size> {
+  var ids = List<Size>()
+  @root.find_near(@points, position, spacing, margin, edit ids)
+  ids
+}
+
 pub fn Index.into_points(take self) -> List<Point> { take @points }
 
 fn Node.find_crowding(self, points: [Point], position: [F64], spacing: F64) -> Size? {
@@ -80,6 +88,32 @@ fn Node.find_crowding(self, points: [Point], position: [F64], spacing: F64) -> S
     }
   }
 }
+
+fn Node.find_near(
+  self,
+  points: [Point],
+  position: [F64],
+  spacing: F64,
+  margin: F64,
+  edit ids: List<Size>,
+) {
+  match self {
+    :leaf(leaf) => for id in leaf.ids {
+      reach = widened(max(points[id].spacing, spacing), margin)
+      if is_within(points[id].position, position, reach) { ids.push(id) }
+    }
+    :fork(fork) => {
+      x = position[fork.axis]
+      near = if x < fork.at { fork.below } else { fork.above }
+      far = if x < fork.at { fork.above } else { fork.below }
+      near.node.find_near(points, position, spacing, margin, edit ids)
+      if (fork.at - x).abs() > widened(max(far.reach, spacing), margin) { return }
+      far.node.find_near(points, position, spacing, margin, edit ids)
+    }
+  }
+}
+
+fn widened(spacing: F64, margin: F64) -> F64 { spacing * (1.0 + 1e-14) + margin }
 
 fn Node.insert(edit self, points: [Point], id: Size) {
   claim id < points.size and @leads_to(id, points[id])

@@ -277,3 +277,16 @@ fn counted(position: [F64], unit: Int, spacings: [Int]) -> Counted {
   at = position.map(x => (x * 20_000.0 / F64(unit)).round().to_int_clamped())
   Counted { at, spacing: spacings[at[0].floor_div(60).floor_mod(spacings.size)] }
 }
+
+// 3 * 0.1 is just over 0.3.
+test "three tenths are within a spacing of 0.3, from zero or anywhere else" {
+  low = each(0.0, -0.3, 40_000.0)
+  plan = Plan { ..cube(1, low + 0.35, 0.3, 0.3), low: [low], steps: [0.1] }
+  expect fill(plan, each(1..=20)).size == 1
+}
+
+test "far from zero, neighbouring multiples are still clear of a smaller spacing" {
+  (low, step) = each((1e15, 1.0), (1e12, 0.1))
+  plan = Plan { ..cube(1, low + 20.0 * step, 0.99 * step, step), low: [low], steps: [step] }
+  expect fill(plan).size == 21
+}
