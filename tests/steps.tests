@@ -290,3 +290,17 @@ test "far from zero, neighbouring multiples are still clear of a smaller spacing
   plan = Plan { ..cube(1, low + 20.0 * step, 0.99 * step, step), low: [low], steps: [step] }
   expect fill(plan).size == 21
 }
+
+test "two placed settings that are close together don't stop growth, in either order" {
+  placed: List<List<F64>> = each([[200.0], [201.0]], [[201.0], [200.0]])
+  plan = Plan { ..cube(1, 250.0, 4.5, 4.5), low: [150.0], steps: [5.0], placed, start_attempts: 0 }
+  expect new_positions(plan, fill(plan, each(1..=100))).map(at => at[0])
+    == List.filled_by(21, i => 150.0 + 5.0 * F64(i)).filter(x => x != 200.0 and x != 205.0)
+}
+
+test "two placed points in a corner don't stop growth, in either order" {
+  placed: List<List<F64>> = each([[0.0, 0.0], [0.15, 0.15]], [[0.15, 0.15], [0.0, 0.0]])
+  plan = Plan { ..cube(2, 100.0, 0.9, 0.9), steps: [1.0, 1.0], placed, start_attempts: 0 }
+  positions = new_positions(plan, fill(plan, each(1..=5)))
+  expect positions.size == 10_198 and positions.all(at => at[0] + at[1] > 1.0)
+}
