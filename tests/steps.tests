@@ -2,7 +2,7 @@
 
 import math
 import random
-import ./helpers { checked_exactly, cube, expect_rules, fill, fill_exactly }
+import ./helpers { checked_exactly, cube, distance, expect_rules, fill, fill_exactly }
 import /poisson { Plan, Point, Problem, scatter }
 
 test "bad steps are refused by both calls, whatever the count" {
@@ -303,4 +303,55 @@ test "two placed points in a corner don't stop growth, in either order" {
   plan = Plan { ..cube(2, 100.0, 0.9, 0.9), steps: [1.0, 1.0], placed, start_attempts: 0 }
   positions = new_positions(plan, fill(plan, each(1..=5)))
   expect positions.size == 10_198 and positions.all(at => at[0] + at[1] > 1.0)
+}
+
+// Up to six points in a huddle, anywhere in the box.
+fn huddle(plan: Plan, edit rng: random.Rng) -> List<List<F64>> {
+  middle = plan.high.map(side => [0.0, side, (side * rng.float()).round()][rng.below(3)])
+  spread = plan.min_spacing * [0.1, 0.25, 0.5, 1.0][rng.below(4)]
+  List.filled_by(rng.between(1, 6), _ => {
+    List.filled_by(middle.size, axis => {
+      (middle[axis] + spread * rng.normal()).clamp(0.0, plan.high[axis])
+    })
+  })
+}
+
+test "growth from any huddle of placed points reaches every tile that they leave free" (seed: u32) {
+  var rng = random.new(seed)
+  (dimensions, side) = [(1, 20), (2, 6), (3, 4)][rng.below(3)]
+  spacing = [0.5, 0.8, 0.9, 0.99][rng.below(4)]
+  var plan = Plan {
+    ..cube(dimensions, F64(side - 1), spacing, spacing),
+    steps: List.filled(dimensions, 1.0),
+    start_attempts: 0,
+  }
+
+  for _ in 0..10 {
+    plan.placed = huddle(plan, edit rng)
+    var free = 0
+    for tile in 0..side.pow(dimensions) {
+      at = List.filled_by(dimensions, axis => F64(tile / side.pow(axis) % side))
+      if plan.placed.all(position => distance(position, at) > spacing) { free += 1 }
+    }
+
+    expect fill(plan, seed).size == plan.placed.size + free
+  }
+}
+
+test "growth from any huddle of placed points reaches both ends of a strip with steps" (seed: u32) {
+  var rng = random.new(seed)
+  spacing = [0.9, 1.0, 1.9, 2.0, 3.9, 4.1, 9.0][rng.below(7)]
+  across = List.filled_by(rng.below(3), _ => [0.0, 0.5, 1.0, 3.0][rng.below(4)])
+  var plan = Plan {
+    ..cube(1 + across.size, 0.0, spacing, spacing),
+    high: [(20.0 * spacing).round()] + across,
+    steps: [1.0] + across.map(_ => F64(rng.below(2))),
+    start_attempts: 0,
+  }
+
+  for _ in 0..10 {
+    plan.placed = huddle(plan, edit rng)
+    along = fill(plan, seed).map(point => point.position[0])
+    expect along.any(x => x < 3.0 * spacing) and along.any(x => x > plan.high[0] - 3.0 * spacing)
+  }
 }
