@@ -37,7 +37,7 @@ Rules 1 to 11 hold with steps too, of the rounded points. See the open questions
 - A plan needs at least one dimension, a finite width on each axis, finite limits with 0 < min <= max, and finite pre-placed points.
 - Growth crosses from a dense area to a sparse one, even where the spacing jumps or rises steeply, by a factor of up to a trillion.
 - On an axis where the box is less than four spacings wide, growth leans toward the wider axes. In a long box, a step that's too large for such an axis wraps around on it. A placed point that's outside the box on such an axis, and less than two spacings from it, grows from the box's nearest point, and the way there counts as part of each step.
-- Of pre-placed points within a quarter of a spacing of each other, only one with the largest spacing is grown from. They all keep new points away.
+- Of pre-placed points within a quarter of a spacing of each other, only one with the largest spacing is grown from. They all keep new points away. On steps, growth goes on past the multiples that placed points take up, by as many as 64 steps.
 - A count of 0 returns the placed points, with scale 1. The plan and their spacings are still checked, but no random number is drawn.
 - One point with nothing placed sets no bound on the scale, and gets scale 1.
 - Scales come in steps of about 3.5%. If a spacing is too small for any finite scale to stretch it far enough, the points still spread, and the scale is the largest finite step.

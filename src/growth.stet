@@ -29,6 +29,8 @@ pub type Growth {
   pub readonly index: Index,
   // The ids of the points that haven't yet been grown from.
   active: List<Size>,
+  // For each placed point, whether it's grown from.
+  is_parent: List<Bool>,
   // This is false if the stretch overflows a placed point's spacing, which leaves room for nothing.
   is_finite: Bool,
 }
@@ -89,9 +91,11 @@ pub fn Growth.new<E>(
   }
 
   active = worth_growing(index.points, extent)
+  var is_parent = List.filled(plan.placed.size, false)
+  for id in active { is_parent[id] = true }
   is_finite = index.points.all(point => point.spacing.is_finite())
   grid = Grid.new(plan.steps, bounds)
-  Growth { plan, stretch, limit, bounds, grid, index, active, is_finite }
+  Growth { plan, stretch, limit, bounds, grid, index, active, is_parent, is_finite }
 }
 
 // Returns the ids of the placed points to grow from. It leaves out one that's well inside the
@@ -161,7 +165,7 @@ pub fn Growth.spread<E>(
     id = @active.swap_remove(draws.choice(@active.size, check_random(random())))
     parent = copy @index.points[id]
     @surround(parent, is_inside, spacing_at, random)
-    if @grid.has_steps { @hop_around(parent, is_inside, spacing_at, random) }
+    if @grid.has_steps { @hop_around(id, parent, is_inside, spacing_at, random) }
   }
 }
 
@@ -229,13 +233,21 @@ fn Growth.surround<E>(
 // or more would spoil them all.
 fn needs_hops(step: F64, spacing: F64) -> Bool { 4.0 * step >= spacing }
 
-// A move along one axis, from a rounded position. The sign is 1 or -1.
-data Hop { from: [F64], axis: Size, sign: F64 }
+// A move along one axis, from a parent's rounded position. The sign is 1 or -1.
+data Hop { parent_id: Size, from: [F64], axis: Size, sign: F64 }
+
+// Whether a hop goes on past the point that's in its way. A new point will carry growth on by
+// itself, but a placed one may not be grown from, or may round to another row. Placed parents do
+// stop at each other, or each would cross all the rest.
+fn Growth.goes_past(self, hop: Hop, id: Size) -> Bool {
+  id < @plan.placed.size and (hop.parent_id >= @plan.placed.size or not @is_parent[id])
+}
 
 // Carries growth to the next multiples that are clear of the parent, both ways on each axis whose
 // step needs that.
 fn Growth.hop_around<E>(
   edit self,
+  parent_id: Size,
   parent: Point,
   is_inside: fn([F64]) -> Bool fails E,
   spacing_at: fn([F64]) -> F64 fails E,
@@ -254,14 +266,14 @@ fn Growth.hop_around<E>(
   // A placed point may be clear of its own nearest multiples.
   if from != parent.position { _ = @try_add(from, is_inside, spacing_at) }
   for way in 0..2 * from.size {
-    hop = Hop { from, axis: way / 2, sign: if way % 2 == 0 { -1.0 } else { 1.0 } }
+    hop = Hop { parent_id, from, axis: way / 2, sign: if way % 2 == 0 { -1.0 } else { 1.0 } }
     if needs_hops(@grid.steps[hop.axis], parent.spacing) {
       @hop(parent, hop, is_inside, spacing_at, random)
     }
   }
 }
 
-// Tries a hop until it adds a point, meets one that's there already, or has used up its attempts.
+// Tries a hop until it adds a point, meets one that it stops at, or has used up its attempts.
 fn Growth.hop<E>(
   edit self,
   parent: Point,
@@ -284,7 +296,7 @@ fn Growth.hop<E>(
   if not @bounds.spans(hop.axis, position[hop.axis]) { return }
 
   // Tries and moves share a loop, since each level of loops multiplies the time of proved.stet.
-  var distance = least_distance, stretch = 1.0, misses = 0, moves = 0
+  var distance = least_distance, stretch = 1.0, misses = 0, moves = 0, passed = 0
   while misses < @plan.attempts {
     // The first try strays a little, so that no row copies the last. The second goes straight, as a
     // narrow passage may. The rest stray ever farther, in search of one that slants.
@@ -303,6 +315,11 @@ fn Growth.hop<E>(
         distance = max(distance + step, spacing * stretch)
         moves += 1
         if moves < tries_per_heading { continue }
+      }
+      :crowded(id, _) if passed < tries_per_heading and @goes_past(hop, id) => {
+        distance += step
+        passed += 1
+        continue
       }
       :outside => {}
       :added(_) | :crowded(_, _) | :overflows | :full => return
