@@ -2,7 +2,7 @@
 
 import random
 import ./helpers { checked_exactly, cube, distance, fill, fill_exactly }
-import /poisson { Plan, Point, scatter, scatter_exactly }
+import /poisson { Plan, Point, Scaled, scatter, scatter_exactly }
 
 // The share of the region that's within two spacings of a point.
 fn covered_share(plan: Plan, points: [Point], is_inside: fn([F64]) -> Bool) -> F64 {
@@ -165,4 +165,48 @@ test "one start is enough to fill every tile, and no more than that fit" {
   seed = each(1..=10)
   expect fill_exactly(plan, 121, seed) succeeds
   expect fill_exactly(plan, 122, seed) fails :too_few_points(122, 121)
+}
+
+// Land with round groves, each of which has a spacing of its own.
+data Land { plan: Plan, groves: List<Grove>, open_spacing: F64 }
+
+data Grove { middle: List<F64>, radius: F64, spacing: F64 }
+
+fn Land.spacing_at(self, at: [F64]) -> F64 {
+  @groves.first_where(grove => distance(grove.middle, at) <= grove.radius)?.spacing
+    else @open_spacing
+}
+
+fn Land.plant(self, count: Size, seed: Int) -> Scaled {
+  var rng = random.new(seed)
+  scatter_exactly(@plan, count, _ => true, at => @spacing_at(at), () => rng.float())
+}
+
+// Whether 95% of the land is within two spacings of a point, by the larger of its own and the
+// point's.
+fn Land.is_covered_by(self, scaled: Scaled) -> Bool {
+  var rng = random.new(0), bare = 0
+  for _ in 0..200 {
+    at = @plan.high.map(side => side * rng.float())
+    own = scaled.scale * @spacing_at(at)
+    if scaled.points.all(point => distance(point.position, at) > 2.0 * max(own, point.spacing)) {
+      bare += 1
+    }
+  }
+
+  bare <= 10
+}
+
+test "a grove doesn't leave the rest of the land bare" {
+  set_time_limit(120s)
+  (radius, dense, sparse, count, placed): (F64, F64, F64, Size, List<List<F64>>) =
+    each((100.0, 1.0, 50.0, 100, [[60.0, 200.0]]), (60.0, 0.02, 1.0, 500, []))
+  land = Land {
+    plan: Plan { ..cube(2, 0.0, dense, sparse), high: [2000.0, 400.0], placed },
+    groves: [Grove { middle: [200.0, 200.0], radius, spacing: dense }],
+    open_spacing: sparse,
+  }
+
+  expect List.filled_by(100, i => i + 1).count(seed => land.is_covered_by(land.plant(count, seed)))
+    >= 98
 }
