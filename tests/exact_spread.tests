@@ -210,3 +210,56 @@ test "a grove doesn't leave the rest of the land bare" {
   expect List.filled_by(100, i => i + 1).count(seed => land.is_covered_by(land.plant(count, seed)))
     >= 98
 }
+
+// A line, a strip, a field or a block, with a grove or two, and placed points in or beside those.
+fn any_land(edit rng: random.Rng) -> Land {
+  shapes: List<List<F64>> = [[2000.0], [2000.0, 20.0], [2000.0, 400.0], [900.0, 400.0, 400.0]]
+  high = shapes[rng.below(shapes.size)]
+  groves = List.filled_by(rng.between(1, 2), _ => Grove {
+    middle: high.map(side => side * rng.float()),
+    radius: [60.0, 100.0, 200.0][rng.below(3)],
+    spacing: [0.2, 0.02, 1e-3, 1e-6][rng.below(4)],
+  })
+
+  placed = List.filled_by(rng.below(3), _ => {
+    groves[0].middle.map(x => x + 1.5 * groves[0].radius * rng.normal())
+  })
+
+  steps = if rng.below(4) == 0 { high.map(_ => 2.0) } else { [] }
+  plan = Plan { ..cube(high.size, 0.0, 1e-6), high, placed, steps }
+  Land { plan, groves, open_spacing: 1.0 }
+}
+
+// The seeds are fixed, since rule 9 is never certain.
+test "any land with groves is covered" {
+  seed = each(1..=300)
+  var rng = random.new(seed)
+  land = any_land(edit rng)
+  expect land.is_covered_by(land.plant(50, seed))
+}
+
+test "a grove isn't shut out at scales where ordinary scatters find room in it" {
+  set_time_limit(120s)
+  land = Land {
+    plan: Plan {
+      ..cube(2, 0.0, 0.01, 1e9),
+      high: [1000.0, 400.0],
+      placed: [[each(60.0, 150.0), 200.0]],
+    },
+    groves: [Grove { middle: [200.0, 200.0], radius: 100.0, spacing: each(0.02, 0.1) }],
+    open_spacing: 1.0,
+  }
+
+  least = List.filled_by(40, seed => land.plant(50, seed).scale).min() else panic("there are 40")
+  var rng = random.new(0), total = 0
+  for _ in 0..40 {
+    total += scatter(
+      land.plan,
+      _ => true,
+      at => least / 0.9 * land.spacing_at(at),
+      () => rng.float(),
+    ).size - 1
+  }
+
+  expect total <= 40 * 50
+}
