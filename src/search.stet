@@ -6,13 +6,17 @@
 // open one rung lower. If that's full, it's the answer.
 //
 // A top-up can hold fewer points than a fresh scatter does. So if it's short, its rung is redone
-// afresh and to the end, and any surplus is thinned out.
+// afresh and to the end, and any surplus is thinned out. A dense patch can have too much room for
+// that round to end. Its points then only take the place of some of the top-up's, so the answer
+// always rests on a round that covered the region.
 //
 // This only proposes rounds, so no mistake here can break the rules that growth keeps.
 
+import ./grid { Grid }
+import ./index { Index }
 import ./plan { Plan }
 import ./round { Round, Starts, densest_first }
-import ./space { Point }
+import ./space { Bounds, Point }
 import ./stretch { Stretch, rungs_per_doubling, top_rung }
 
 // A longer stride would cross empty rungs sooner, but take more full rounds to come back from.
@@ -22,8 +26,8 @@ const max_stride = 16 * rungs_per_doubling
 data Found { rung: Size, points: List<Point> = [] }
 
 // What a round is for. One that finishes has a base, and is the answer if it's full. One that's
-// redone has a limit that lets it run past the count.
-type Purpose = probe | finish(List<Point>) | redo(Size)
+// redone has the points of the top-up that was short, and may run past the count.
+type Purpose = probe | finish(List<Point>) | redo(List<Point>)
 
 pub type Search {
   count: Size,
@@ -31,6 +35,7 @@ pub type Search {
   dimensions: Size,
   // How close the plan's steps let two new points be. It's 0 if they can move freely on an axis.
   least_step: F64,
+  grid: Grid,
   starts: Starts,
   // Steps at a large scale cross gaps that the answer's wouldn't. With random starts off, that
   // mustn't lead to a part of the region that's cut off from the placed points.
@@ -53,6 +58,7 @@ pub fn Search.new(plan: Plan, count: Size, take starts: Starts) -> Search {
     placed_count: plan.placed.size,
     dimensions: plan.low.size,
     least_step: least_step(plan),
+    grid: Grid.new(plan.steps, Bounds { low: plan.low, high: plan.high }),
     starts,
     may_cross_gaps: plan.start_attempts > 0,
     rung,
@@ -85,11 +91,32 @@ pub fn Search.next_round(self) -> Round {
   known.extend(@starts.known)
   if @may_cross_gaps { known.extend(@short.points) }
   Round {
-    limit: if @purpose is :redo(limit) { max(limit, @count) } else { @count },
+    limit: @limit(),
     stretch: Stretch.at(@rung),
-    base: if @purpose is :finish(base) { base } else { [] },
+    base: @base(),
     starts: Starts { known, random: @starts.random },
   }
+}
+
+fn Search.limit(self) -> Size {
+  if @purpose is :redo(topped_up) { max(2 * (topped_up.size + 1), @count) } else { @count }
+}
+
+// Even a fresh round puts down what's known of dense patches before it grows. Sparse points would
+// otherwise shut out more or less of a patch by luck, and the count would leap from round to round.
+fn Search.base(self) -> List<Point> {
+  if @purpose is :finish(base) { return base }
+  dense_starts = far_denser(@starts.known, @starts.known, 0)
+  full = @full else return dense_starts
+  far_denser(full.points, @short.points, @short.rung - full.rung) + dense_starts
+}
+
+// Returns the points that have less than half the spacing of the sparsest of the others, allowing
+// for how many rungs higher those are.
+fn far_denser(points: [Point], others: [Point], rungs_higher: Int) -> List<Point> {
+  sparsest = others.max_by(point => point.spacing) else return []
+  half = sparsest.spacing / 2.0 / (F64(rungs_higher) / F64(rungs_per_doubling)).exp2()
+  points.filter(point => point.spacing < half)
 }
 
 pub fn Search.is_finishing(self) -> Bool { @purpose is :finish(_) }
@@ -99,17 +126,18 @@ pub fn Search.is_finishing(self) -> Bool { @purpose is :finish(_) }
 pub fn Search.record(edit self, take points: List<Point>) {
   is_short = points.size < @count
   match @purpose {
-    :finish(_) if is_short => @purpose = :redo(2 * (points.size + 1))
+    :finish(_) if is_short => @purpose = :redo(points)
     :finish(_) => {
       // The points are right, but no float is as large as their scale. They fit a smaller one too.
       @purpose = :finish(points)
       @rung = top_rung
     }
     :probe | :redo(_) if is_short => @move_down(points)
+    :redo(_) if points.size < @limit() => @purpose = :finish(thinned(points, @count))
     // Reaching the limit means that there's room which the top-up missed, and the search goes back
     // up. It only does that once from a rung, so that it ends.
-    :redo(limit) if points.size < limit or @rung < @lowest_open_rung() =>
-      @purpose = :finish(thinned(points, @count))
+    :redo(topped_up) if @rung < @lowest_open_rung() =>
+      @purpose = :finish(@blended(topped_up, densest_first(points)))
     :probe | :redo(_) => @move_up(points)
   }
 }
@@ -124,6 +152,26 @@ fn Search.lowest_open_rung(self) -> Size {
 fn thinned(take points: List<Point>, count: Size) -> List<Point> {
   sorted = densest_first(points)
   List.filled_by(count, i => sorted[sorted.size - 1 - i * sorted.size / count])
+}
+
+// Brings points that cover the region up to the count, from a fuller round on the same rung. Each
+// that's brought in displaces just those that it crowds, so it stands near the ground they covered.
+fn Search.blended(self, covering: [Point], fuller: [Point]) -> List<Point> {
+  var index = Index.new(@grid.inner), displaced = Set<Size>(), points = List<Point>()
+  for point in covering { index.add(point) }
+  for point in fuller {
+    if points.size + covering.size - displaced.size == @count { break }
+    points.push(point)
+    for id in index.find_near(point.position, point.spacing, @grid.doubt(point.position)) {
+      if @grid.crowds(covering[id], point.position, point.spacing) { displaced.add(id) }
+    }
+  }
+
+  for id, point in covering {
+    if not displaced.has(id) { points.push(point) }
+  }
+
+  points
 }
 
 fn Search.move_down(edit self, take points: List<Point>) {

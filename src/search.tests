@@ -33,7 +33,10 @@ fn run(
 
     if is_over { return Ending { rung: search.rung, rounds, points_made } }
 
-    search.record(List.filled(found, Point { position: [], spacing: next.stretch.apply(spacing) }))
+    search.record(List.filled(found, Point {
+      position: plan.low,
+      spacing: next.stretch.apply(spacing),
+    }))
   }
 
   panic("the search didn't end")
@@ -131,4 +134,12 @@ test "thinning spares a few sparse points among many dense ones" {
   })
 
   expect thinned(points, 50).count(point => point.spacing == 9.0) == 5
+}
+
+test "a round that was cut off displaces only the points that it crowds, and stops at the count" {
+  plan = Plan { low: [0.0], high: [100.0], min_spacing: 0.01, max_spacing: 10.0 }
+  covering = List.filled_by(7, i => Point { position: [15.0 * F64(i)], spacing: 10.0 })
+  bunch = List.filled_by(16, i => Point { position: [36.0 + 0.1 * F64(i)], spacing: 0.01 })
+  points = Search.new(plan, 10, Starts {}).blended(covering, bunch)
+  expect points == bunch[..5] + covering[..2] + covering[4..]
 }

@@ -263,3 +263,18 @@ test "a grove isn't shut out at scales where ordinary scatters find room in it" 
 
   expect total <= 40 * 50
 }
+
+// One rung hides the whole grove in the building's clearing, and the next has room for thousands.
+test "a very dense grove at the edge of a clearing doesn't leave the land bare" {
+  land = Land {
+    plan: Plan {
+      ..cube(2, 0.0, 1e-4),
+      high: [2000.0, 400.0],
+      placed: [[each(60.0, 150.0), 200.0]],
+    },
+    groves: [Grove { middle: [200.0, 200.0], radius: 100.0, spacing: 1e-4 }],
+    open_spacing: 1.0,
+  }
+
+  expect land.is_covered_by(land.plant(50, each(1..=30)))
+}
