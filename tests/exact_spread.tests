@@ -278,3 +278,23 @@ test "a very dense grove at the edge of a clearing doesn't leave the land bare" 
 
   expect land.is_covered_by(land.plant(50, each(1..=30)))
 }
+
+test "on a line of whole numbers, the scale is nearly that of ordinary scatters" {
+  set_time_limit(120s)
+  plan = Plan { ..cube(1, 10_000.0), steps: [1.0] }
+  expect scales(plan, 4300, 20).count(scale => scale >= 1.79) >= 19
+}
+
+test "a count that fits without neighbouring tiles gets none" {
+  set_time_limit(120s)
+  plan = Plan { ..cube(2, 11.0, 0.1, 0.1), steps: [1.0, 1.0] }
+  expect scales(plan, 56, 200).count(scale => scale >= 12.6) >= 190
+}
+
+// The scale that each of the first few seeds gets.
+fn scales(plan: Plan, count: Size, seeds: Size) -> List<F64> {
+  List.filled_by(seeds, i => {
+    var rng = random.new(i + 1)
+    scatter_exactly(plan, count, _ => true, _ => plan.min_spacing, () => rng.float()).scale
+  })
+}
