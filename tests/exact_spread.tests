@@ -298,3 +298,27 @@ fn scales(plan: Plan, count: Size, seeds: Size) -> List<F64> {
     scatter_exactly(plan, count, _ => true, _ => plan.min_spacing, () => rng.float()).scale
   })
 }
+
+// The count is as many as ordinary scatters average at a drawn spacing, which is the hardest that
+// rule 9 speaks of. The caller's own spacing may be tiny, or leave little room to stretch.
+test "on any steps, the spacing is nearly one at which ordinary scatters average the count" {
+  seed = each(1..=80)
+  var rng = random.new(seed)
+  dimensions = [1, 1, 2, 2, 3][rng.below(5)]
+  step = [1.0, 0.1, 5.0][rng.below(3)]
+  in_steps = [1.2, 1.4, 1.7, 1.99, 2.2, 2.8, 2.99, 3.99, 6.99][rng.below(9)]
+  side = step * (in_steps * (80.0).pow(1.0 / F64(dimensions))).round()
+  spacing = step * in_steps
+  plan = Plan {
+    ..cube(dimensions, side, spacing, spacing),
+    steps: List.filled(dimensions, step),
+    placed: List.filled_by(rng.below(2), _ => List.filled_by(dimensions, _ => side * rng.float())),
+  }
+
+  count = List.filled_by(10, i => fill(plan, i).size - plan.placed.size).sum() / 10
+  own = spacing * [1e-9, 0.1, 0.85][rng.below(3)]
+  for run in 1..=3 {
+    scaled = fill_exactly(Plan { ..plan, min_spacing: own }, count, run)
+    expect scaled.scale * own >= 0.9 * spacing
+  }
+}
