@@ -41,6 +41,7 @@ Rules 1 to 11 hold with steps too, of the rounded points. See the open questions
 - A count of 0 returns the placed points, with scale 1. The plan and their spacings are still checked, but no random number is drawn.
 - One point with nothing placed sets no bound on the scale, and gets scale 1.
 - An exact count gives a dense patch its points before the sparse land around it, once it has found the patch. So its scale can be well above that of ordinary scatters, whose sparse points shut out part of a small patch.
+- On coarse steps, an exact count that's near or above what ordinary scatters hold is packed more tightly than they are. It can then look regular, such as a checkerboard with holes.
 - Scales come in steps of about 3.5%. If a spacing is too small for any finite scale to stretch it far enough, the points still spread, and the scale is the largest finite step.
 - With random starts off, an exact count can fail if its placed points are too far outside the region to reach it at scale 1.
 - A position is rounded before it's tested, so the region and spacing functions only see rounded positions, and placed points. Those are never rounded.

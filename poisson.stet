@@ -187,7 +187,9 @@ pub fn scatter_exactly<E>(
         return Scaled { points: growth.into_points(), scale: stretch.scale }
       }
     } else if found < count and stretch == Stretch {} {
-      fail Problem.too_few_points(count, found)
+      if not search.should_tighten(growth.index.points[plan.placed.size..]) {
+        fail Problem.too_few_points(count, found)
+      }
     }
 
     search.record(growth.into_new_points())

@@ -14,6 +14,9 @@ import ./stretch { Stretch }
 // enough for spacings that differ by a factor of a trillion.
 const tries_per_heading = 64
 
+// A tight try goes at most this share of a spacing past the first, and not a whole one.
+const tight_share = 0.25
+
 // What came of trying a position. If it was crowded, this has the id of a point that's in the way,
 // and the spacing at the position. It overflows if a stretched spacing would be infinite.
 pub type Outcome = added(Size) | outside | crowded(Size, F64) | overflows | full
@@ -24,6 +27,8 @@ pub type Growth {
   pub readonly stretch: Stretch,
   // Growth stops once it has this many new points.
   pub readonly limit: Size?,
+  // Tight growth tries closer to each parent, and so fits more points in.
+  is_tight: Bool,
   bounds: Bounds,
   grid: Grid,
   pub readonly index: Index,
@@ -66,6 +71,7 @@ pub fn Growth.new<E>(
   spacing_at: fn([F64]) -> F64 fails E,
   limit: Size? = none,
   stretch: Stretch = Stretch {},
+  is_tight: Bool = false,
 ) -> Growth fails Problem | E {
   claim if succeeds { result.limit == limit and identical(result.stretch, stretch) }
   claim if succeeds {
@@ -95,7 +101,7 @@ pub fn Growth.new<E>(
   for id in active { is_parent[id] = true }
   is_finite = index.points.all(point => point.spacing.is_finite())
   grid = Grid.new(plan.steps, bounds)
-  Growth { plan, stretch, limit, bounds, grid, index, active, is_parent, is_finite }
+  Growth { plan, stretch, limit, is_tight, bounds, grid, index, active, is_parent, is_finite }
 }
 
 // Returns the ids of the placed points to grow from. It leaves out one that's well inside the
@@ -204,7 +210,7 @@ fn Growth.surround<E>(
 
     // Every distance is as likely. Even chances by volume would, in many dimensions, put nearly all
     // tries at the far edge, and leave the scatter loose.
-    stretch = 1.0 + check_random(random())
+    stretch = 1.0 + check_random(random()) * if @is_tight { tight_share } else { 1.0 }
     var distance = parent.spacing * origin.rest_of(stretch)
     for _ in 0..tries_per_heading {
       @grid.inner.step(edit position, origin.position, heading, distance)

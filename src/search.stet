@@ -10,6 +10,11 @@
 // that round to end. Its points then only take the place of some of the top-up's, so the answer
 // always rests on a round that covered the region.
 //
+// On coarse steps, many rungs in a row allow the same points. Whether a round there is short is
+// then down to luck and to how its tries were rounded, and the rungs above it may have room. So
+// after a near miss on such a plateau, rounds grow tightly, which holds more than an ordinary
+// scatter would.
+//
 // This only proposes rounds, so no mistake here can break the rules that growth keeps.
 
 import ./grid { Grid }
@@ -22,8 +27,14 @@ import ./stretch { Stretch, rungs_per_doubling, top_rung }
 // A longer stride would cross empty rungs sooner, but take more full rounds to come back from.
 const max_stride = 16 * rungs_per_doubling
 
+// Rule 9 allows for a plateau of fewer rungs than this, and the answer one rung below it.
+const plateau_rungs = 2
+
+// A spacing of this many steps or more has no plateau that's as long as that.
+const fine_spacing = 16.0
+
 // The new points of a finished round.
-data Found { rung: Size, points: List<Point> = [] }
+data Found { rung: Size, points: List<Point> = [], is_tight: Bool = false }
 
 // What a round is for. One that finishes has a base, and is the answer if it's full. One that's
 // redone has the points of the top-up that was short, and may run past the count.
@@ -43,6 +54,7 @@ pub type Search {
   // The next round.
   rung: Size,
   purpose: Purpose,
+  is_tight: Bool = false,
   // The latest fresh round that was short, and the highest that was full.
   short: Found,
   full: Found? = none,
@@ -95,6 +107,7 @@ pub fn Search.next_round(self) -> Round {
     stretch: Stretch.at(@rung),
     base: @base(),
     starts: Starts { known, random: @starts.random },
+    is_tight: @is_tight,
   }
 }
 
@@ -108,6 +121,10 @@ fn Search.base(self) -> List<Point> {
   if @purpose is :finish(base) { return base }
   dense_starts = far_denser(@starts.known, @starts.known, 0)
   full = @full else return dense_starts
+
+  // A tight round's points fit on the rest of their plateau, so a probe there needs no growth and
+  // no luck.
+  if full.is_tight and @purpose is :probe { return full.points }
   far_denser(full.points, @short.points, @short.rung - full.rung) + dense_starts
 }
 
@@ -121,8 +138,26 @@ fn far_denser(points: [Point], others: [Point], rungs_higher: Int) -> List<Point
 
 pub fn Search.is_finishing(self) -> Bool { @purpose is :finish(_) }
 
+// Whether a fresh round that was short with these new points should be run again, tightly. That's
+// if it was a near miss, and they'd all fit on higher rungs too.
+pub fn Search.should_tighten(self, points: [Point]) -> Bool {
+  if @is_tight or 4 * points.size < 3 * @count { return false }
+  is_coarse =
+    @grid.steps.any(step => points.any(point => step <= point.spacing < fine_spacing * step))
+  if not is_coarse { return false }
+
+  var index = Index.new(@grid.inner)
+  for point in points {
+    spacing = Stretch.at(plateau_rungs).apply(point.spacing)
+    if index.find_crowding(point.position, spacing) is not none { return false }
+    index.add(Point { ..point, spacing })
+  }
+
+  true
+}
+
 // Moves on from a round that found these new points, and was neither the answer nor a fresh round
-// that came up short on rung 0.
+// that came up short on rung 0 for good.
 pub fn Search.record(edit self, take points: List<Point>) {
   is_short = points.size < @count
   match @purpose {
@@ -132,6 +167,7 @@ pub fn Search.record(edit self, take points: List<Point>) {
       @purpose = :finish(points)
       @rung = top_rung
     }
+    :probe | :redo(_) if is_short and @should_tighten(points) => @is_tight = true
     :probe | :redo(_) if is_short => @move_down(points)
     :redo(_) if points.size < @limit() => @purpose = :finish(thinned(points, @count))
     // Reaching the limit means that there's room which the top-up missed, and the search goes back
@@ -223,7 +259,7 @@ fn rungs_between(from: Size, to: Size) -> F64 {
 }
 
 fn Search.move_up(edit self, take points: List<Point>) {
-  @full = Found { rung: @rung, points: densest_first(points) }
+  @full = Found { rung: @rung, points: densest_first(points), is_tight: @is_tight }
   @purpose = :probe
 
   // With no rung left in between, the short round may have been unlucky, so it's tried again. If

@@ -300,7 +300,8 @@ fn scales(plan: Plan, count: Size, seeds: Size) -> List<F64> {
 }
 
 // The count is as many as ordinary scatters average at a drawn spacing, which is the hardest that
-// rule 9 speaks of. The caller's own spacing may be tiny, or leave little room to stretch.
+// rule 9 speaks of. The caller's own spacing may be tiny, or leave little room to stretch. The
+// seeds are fixed, since the rule is never certain.
 test "on any steps, the spacing is nearly one at which ordinary scatters average the count" {
   seed = each(1..=80)
   var rng = random.new(seed)
