@@ -78,6 +78,7 @@ fn main() {
 
 - The scale is at least 1, and stretches every spacing alike, a placed point's too. So `spacing_at` gives the least spacing that you accept, and the proportions between dense and sparse. The plan's limits apply to what it gives, and stretched spacings may pass them.
 - For 50 points or more, where an ordinary scatter would fill the region, the scale is very likely at least nine tenths of that at which ordinary scatters average the count, and 95% of the region is very likely within two stretched spacings of a point. Judge a passage's width (see below) by the stretched spacings. A dense patch that's smaller than the spacing around it can be missed, as an island can.
+- A dense patch that's found gets its points before the sparse land around it. So the scale can be well above that of ordinary scatters, whose sparse points shut out part of a small patch.
 - If a scatter at scale 1 comes up short, the call fails with `too_few_points(asked, found)`. That includes a region that's empty, or that every start misses. Starts that do land in it are kept for the whole call.
 - With `start_attempts: 0`, place a point inside the region. One that's outside only reaches it at some scales, and the call may miss those, and fail.
 - A count of 0 returns the placed points, with scale 1.
@@ -108,16 +109,16 @@ fn main() {
 ```
 
 - A new point's coordinate is rounded to the nearest whole multiple of its step that's in the box. Multiples are counted from zero, and zero is never -0. If an axis has no multiple in the box, there are no new points.
-- The multiple is exact for steps such as 1, 5 and 0.25. For one such as 0.1 it's right to within floating-point rounding, so a face at 0.3 counts. A step that's too fine to make a difference to a coordinate leaves it as it is.
+- The multiple is exact for steps such as 1, 5 and 0.25. For one such as 0.1 it's right to within floating-point rounding, so a face at 0.3 counts. So far from zero that a float can't hold every multiple, such as 1e16 with a step of 5, a coordinate is only on one to within rounding. A step that's too fine to make a difference to a coordinate leaves it as it is.
 - A position is rounded before it's tested, so the box, the region and the spacings hold of the points that you get. Placed points are never rounded.
-- Points have to be *more* than a spacing apart. To allow neighbouring tiles, use a spacing below the step. Growth goes from tile to tile however small that is.
-- With `scatter_exactly`, the 95% that's covered is of the positions that are on the steps.
+- Points have to be *more* than a spacing apart, in any unit: with steps and a spacing of 0.1, neighbouring multiples are turned down. To allow neighbouring tiles, use a spacing below the step. Growth goes from tile to tile however small that is.
+- With `scatter_exactly`, the 95% that's covered is of the positions that are on the steps. If the stretched spacing is only a few steps, and the count is near or above what ordinary scatters hold there, the points are packed more tightly. They can then look regular, such as a checkerboard with holes.
 - A list that isn't empty needs one step for each axis, each finite and not negative. Otherwise the call fails with `bad_steps`, even with a count of 0.
 
 ## Narrow regions
 Growth follows a passage that's at least **three spacings wide**, counting the largest spacing nearby. In a narrower one most tries land outside, so growth can stop partway, although the region is connected. The same goes for growth from the tip of a sharp corner. The rest is then filled only if a random start lands in it. A thin *box* has no such limit, since tries are kept inside it.
 
-Where a step is larger than the spacing, a passage should be **three steps wide**, since a narrower one may hold few multiples or none. One that runs along an axis, with a row of multiples in it, still only needs three spacings.
+Where a step is larger than the spacing, a passage should be **three steps wide**, since a narrower one may hold few multiples or none. One that's narrower and runs along an axis needs three spacings of width at its row of multiples. A row that's near the wall isn't enough.
 
 This is how many spacings growth went for each time that it stopped, along a straight, round passage with the default 30 attempts. bench/narrow.stet measures it.
 
@@ -133,7 +134,7 @@ More dimensions may need more width. For a narrower region, raise `attempts`: wi
 ## Speed
 Time is roughly linear in the points, and memory doesn't depend on the size of the box. On one core, bench/main.stet took about 6 µs a point in a plane (for 9,000 points or 900,000), 12 µs in 3 dimensions and 40 µs in 6. In many more, it's still linear in a box that's made longer on one axis: in 12 dimensions, with eleven of them one spacing wide, 15,000 points took 0.6 s and 30,000 took 1.4 s. But a cube there is only a spacing or two wide and most points are neighbours, so time is closer to quadratic: in 12 dimensions, 2,000 points took 0.2 s and 8,000 took 3 s.
 
-An exact count's time and memory follow the points returned, however tiny the spacing or however large the count. A large one usually takes two to four times as long as an ordinary scatter of its size: 100,000 points in a square took about 2 s. It's nearer ten times if nearly all the points are placed ones, or the region is a speck in its box or a great many islands. With a step on every axis, the number of points that fit rises in jumps, and a count that's just past one also takes about ten times. One that needs the very last tile, beside a placed point that's off the steps, took about twenty.
+An exact count's time and memory follow the points returned, however tiny the spacing or however large the count. A large one usually takes two to four times as long as an ordinary scatter of its size: 100,000 points in a square took about 2 s. It's nearer ten times if nearly all the points are placed ones, or the region is a speck in its box or a great many islands. With a step on every axis, the number of points that fit rises in jumps, and a count that's just past one also takes about ten times. One that needs the very last tile, beside a placed point that's off the steps, can take about 25 times.
 
 ## What's proved
 These hold in any dimension, whatever the random numbers. Your three functions may fail, but must use no port, and `is_inside` and `spacing_at` must depend only on the position (proved.stet).
@@ -151,7 +152,7 @@ When either call returns:
 
 When `scatter` returns:
 - Every point's spacing is what `spacing_at` gives there.
-- Exactly `start_attempts` starts were tried. One is only turned down if, once it's rounded, it's outside the box or the region, off the steps, or too close to a point. "Too close" is only proved to mean within the larger spacing on every axis. That the starts fall all over the box is only tested.
+- Exactly `start_attempts` starts were tried. One is only turned down if, once it's rounded, it's outside the box or the region, off the steps, or too close to a point. With no steps, "too close" is only proved to mean within the larger spacing on every axis. With steps it also takes in a tie, and that measure is only tested. That the starts fall all over the box is only tested.
 - Each point that was grown from drew at least `attempts` directions, and that many again after each point that it added. That those are then tried, and that every new point is grown from, is only tested.
 
 When `scatter_exactly` returns:
@@ -173,12 +174,13 @@ In every call, `is_inside` is only asked about positions that are in the box and
 - That it ends without a panic, in roughly linear time. A point's work is counted, and large scatters are timed, in 2, 3 and 5 dimensions, in a long box of 12, and in a plane with spacings from 1 to 100. A forest around a clearing of 250 spacings is timed too.
 - That bad random numbers are refused, and that a bad spacing is refused even at a position that isn't kept. Each number and spacing is checked on every call.
 - That a failure names the right axis or placed point, and that a failure of one of your functions stops the scatter.
-- That rounding picks the nearest multiple, that every multiple in the box can turn up, and that a step that's too fine changes nothing.
-- That no steps, or steps of 0, give what the package gave before it had steps. Four plans are compared with recorded answers.
-- That growth crosses steps of any size and climbs slopes of spacing on them, and that an exact count spreads over tiles and rows, in good time.
+- That rounding picks the nearest multiple, that every multiple in the box can turn up wherever the faces are, and that a step that's too fine changes nothing.
+- That on steps a position is turned down if it's just a spacing from a point, and not if it's farther. That's compared with whole-number arithmetic, in nine units and up to 90 billion steps from zero.
+- That steps of 0 give the same as no steps, and that an ordinary scatter without steps is as it was before there were steps. Four plans are compared with recorded answers.
+- That growth crosses steps of any size, climbs slopes of spacing on them and gets out of a huddle of placed points, and that an exact count spreads over tiles and rows, in good time.
 
 Of `scatter_exactly`, these are only tested too:
-- That it succeeds when there's room, that the scale is nearly the largest, and that the points cover the region in the right proportions. That's tested in boxes of 1 to 10 dimensions, a ring, a corner of a box in 6 dimensions, and across jumps and slopes of spacing.
+- That it succeeds when there's room, that the scale is nearly the largest, and that the points cover the region in the right proportions. That's tested in boxes of 1 to 10 dimensions, a ring, a corner of a box in 6 dimensions, across jumps and slopes of spacing, on land with dense groves, and on coarse steps in 1 to 3 dimensions.
 - That a part of the region isn't lost once a start has landed in it, and that with random starts off, growth is only from placed points.
 - That it ends without a panic, repeats, stops at a bad random number or a failure of yours, and gives both counts in its failure's text.
 - Its time, up to 100,000 points in a square, and in a flat and a long box of many dimensions. Its memory was only measured by hand.
