@@ -14,6 +14,7 @@ pub type Grid {
   // The box, drawn in to its outermost multiples. This is the room that growth really has.
   pub readonly inner: Bounds,
 }
+  claim @has_steps == @steps.any(step => step != 0.0)
 
 pub fn Grid.new(steps: [F64], bounds: Bounds) -> Grid {
   claim identical(result.steps, steps)
@@ -72,6 +73,8 @@ pub fn Grid.flatten(self, edit heading: [F64], spacing: F64) {
 // Whether a point at this position would be too close to that one, as floats or as the caller
 // counts. A float can't hold 1000.1, so the gap from 1000 comes out as a little more than 0.1.
 pub fn Grid.crowds(self, point: Point, position: [F64], spacing: F64) -> Bool {
+  claim if @steps.all(step => step == 0.0) { result == point.crowds(position, spacing) }
+
   if point.crowds(position, spacing) { return true }
   if not @has_steps { return false }
   gaps = List.filled_by(position.size, axis => {

@@ -165,8 +165,9 @@ pub fn Growth.spread<E>(
   claim if fails Problem(problem) { (old @plan).has_cause_for(problem, spacing_at) }
 
   while not @active.is_empty() and not @is_full() {
-    // The proofs in proved.stet get stuck without this.
+    // The proofs in proved.stet get stuck without these.
     invariant @is_finite == every point in @index.points { point.spacing.is_finite() }
+    invariant every point in @index.points { point.position.size == @plan.low.size }
 
     id = @active.swap_remove(draws.choice(@active.size, check_random(random())))
     parent = copy @index.points[id]
@@ -245,8 +246,9 @@ data Hop { parent_id: Size, from: [F64], axis: Size, sign: F64 }
 // Whether a hop goes on past the point that's in its way. A new point will carry growth on by
 // itself, but a placed one may not be grown from, or may round to another row. Placed parents do
 // stop at each other, or each would cross all the rest.
-fn Growth.goes_past(self, hop: Hop, id: Size) -> Bool {
-  id < @plan.placed.size and (hop.parent_id >= @plan.placed.size or not @is_parent[id])
+fn Hop.goes_past(self, id: Size, is_parent: [Bool]) -> Bool {
+  placed_count = is_parent.size
+  id < placed_count and (@parent_id >= placed_count or not is_parent[id])
 }
 
 // Carries growth to the next multiples that are clear of the parent, both ways on each axis whose
@@ -322,7 +324,7 @@ fn Growth.hop<E>(
         moves += 1
         if moves < tries_per_heading { continue }
       }
-      :crowded(id, _) if passed < tries_per_heading and @goes_past(hop, id) => {
+      :crowded(id, _) if passed < tries_per_heading and hop.goes_past(id, @is_parent) => {
         distance += step
         passed += 1
         continue
@@ -382,23 +384,30 @@ pub fn Growth.try_add<E>(
 
   spacing = @stretch.apply(@plan.check_spacing(position, spacing_at(position)))
   if not (@is_finite and spacing.is_finite()) { return :overflows }
-  if @index.find_crowding(position, spacing) is some(other) { return :crowded(other, spacing) }
-  if @find_tie(position, spacing) is some(other) { return :crowded(other, spacing) }
+  if find_in_way(@index, @grid, position, spacing) is some(other) {
+    return :crowded(other, spacing)
+  }
+
   id = @index.points.size
   @active.push(id)
   @index.add(Point { position, spacing })
   :added(id)
 }
 
-// Returns the id of a point that's too close on the steps, though it may be clear as floats go.
-fn Growth.find_tie(self, position: [F64], spacing: F64) -> Size? {
+// Returns the id of a point that's too close to this position, as floats go or on the steps.
+fn find_in_way(index: Index, grid: Grid, position: [F64], spacing: F64) -> Size? {
   claim if result is some(id) {
-    id < @index.points.size and @grid.crowds(@index.points[id], position, spacing)
+    id < index.points.size and grid.crowds(index.points[id], position, spacing)
   }
 
-  if not @grid.has_steps { return none }
-  for id in @index.find_near(position, spacing, @grid.doubt(position)) {
-    if @grid.crowds(@index.points[id], position, spacing) { return id }
+  claim if result is none {
+    every point in index.points { is_clear_of(point, position, spacing) }
+  }
+
+  if index.find_crowding(position, spacing) is some(id) { return id }
+  if not grid.has_steps { return none }
+  for id in index.find_near(position, spacing, grid.doubt(position)) {
+    if grid.crowds(index.points[id], position, spacing) { return id }
   }
 
   none
