@@ -43,6 +43,7 @@ fn main() -> u8 {
     is_quick("a flat box in 6 dimensions", [1.0, 1.0, 0.0, 0.0, 0.0, 0.0], 20_000, 0.0056),
     is_quick("a long box in 12 dimensions", List.filled(11, 1.0) + [160.0], 15_000, 1.0),
     is_quick("every tile of a square", [199.0, 199.0], 40_000, 0.9, [1.0, 1.0]),
+    is_quick("tiles that need tight growth", [199.0, 199.0], 18_000, 1.0, [1.0, 1.0]),
     is_quick("rows that are far apart", [100.0, 1.0], 40_000, 0.00036, [5.0, 0.0]),
   ]
 
