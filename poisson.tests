@@ -227,6 +227,24 @@ test "a bad plan, spacing or random number fails the call" {
   ) fails Problem.bad_random_number(_)
 }
 
+fn failure_text(plan: Plan, number: F64 = 0.5) -> Text {
+  _ = scatter(plan, _ => true, _ => 1.0, () => number) catch problem { return "{problem}" }
+  panic("the call succeeded")
+}
+
+test "a failure's text says what's wrong" {
+  square = cube(2, 9.0)
+  expect failure_text(Plan { ..square, high: [9.0] })
+    == "low and high need the same number of coordinates, and at least one"
+  expect failure_text(Plan { ..square, high: [9.0, -1.0] })
+    == "axis 1 of the box needs low <= high, and a finite width"
+  expect failure_text(Plan { ..square, min_spacing: 0.0 })
+    == "the spacing limits need to be finite, with 0 < min <= max"
+  expect failure_text(Plan { ..square, placed: [[1.0, 1.0], [1.0]] })
+    == "placed point 1 needs a finite coordinate for each dimension"
+  expect failure_text(square, 1.5) == "the random number 1.5 isn't at least 0 and less than 1"
+}
+
 test "a spacing that goes wrong partway fails the call, and says where" {
   bad = each(0.99, 1.01, F64.nan())
   var rng = random.new(1)

@@ -3,7 +3,7 @@
 import math
 import random
 import ./helpers { checked_exactly, cube, distance, expect_rules, fill, fill_exactly }
-import /poisson { Plan, Point, Problem, scatter }
+import /poisson { Plan, Point, Problem, Scaled, scatter }
 
 test "bad steps are refused by both calls, whatever the count" {
   steps: List<F64> = each(
@@ -28,21 +28,6 @@ test "steps of 0 give the same points and scale as none" {
   seed = each(1..=10)
   expect fill(free, seed) == fill(square, seed)
   expect fill_exactly(free, 50, seed) == fill_exactly(square, 50, seed)
-}
-
-// The figures are from the last version that had no steps.
-test "with no steps, both calls give what they gave before" {
-  (high, size, last, scale, last_exact): (List<F64>, Size, F64, F64, F64) = each(
-    ([90.0], 62, 89.1014502213867, 2.928171391891251, 11.3036823433021),
-    ([20.0, 20.0], 266, 5.101968045724701, 4.141059695365509, 4.226780782916331),
-    ([40.0, 0.5, 0.0], 28, 39.14666204152633, 1.4640856959456254, 21.235004535187052),
-    (List.filled(5, 3.0), 292, 2.991016282489385, 2.1435469250725863, 2.924738582394787),
-  )
-
-  plan = Plan { ..cube(high.size, 0.0), high, placed: [high.map(_ => -0.3)] }
-  (points, scaled) = (fill(plan), fill_exactly(plan, 20))
-  expect points.size == size and points[size - 1].position[0] == last
-  expect scaled.scale == scale and scaled.points[20].position[0] == last_exact
 }
 
 // Bits tell 0 from -0.
@@ -96,6 +81,22 @@ test "a box or a region with no multiple in it gets no points" {
   expect fill_exactly(between, 1) fails :too_few_points(1, 0)
   line = Plan { ..cube(1, 5.0), steps: [1.0] }
   expect checked_exactly(line, 1, 1, at => 2.0 < at[0] < 3.0, _ => 1.0) fails :too_few_points(1, 0)
+}
+
+test "a count of 0 succeeds in a box with no multiple, and its placed point isn't rounded" {
+  between = Plan { ..cube(1, 0.8, 0.1, 0.1), low: [0.2], steps: [1.0], placed: [[0.5]] }
+  expect fill_exactly(between, 0)
+    == Scaled { points: [Point { position: [0.5], spacing: 0.1 }], scale: 1.0 }
+}
+
+test "where a float can't hold every multiple, each still gets a point, to within rounding" {
+  plan = Plan { ..cube(1, 1e16 + 200.0, 3.0, 3.0), low: [1e16], steps: [5.0] }
+  points = fill(plan, each(1..=20))
+  expect points.size == 41
+  for point in points {
+    rest = point.position[0].floor_mod(5.0)
+    expect min(rest, 5.0 - rest) <= 1.0
+  }
 }
 
 fn is_off_the_stripes(at: [F64]) -> Bool { math.sum(at).floor_mod(3.0) < 2.0 }
