@@ -5,6 +5,7 @@ import ./draws
 import ./grid { Grid }
 import ./growth { Growth }
 import ./plan { Plan, Problem, check_random }
+import ./selection { densest_first }
 import ./space { Point }
 import ./stretch { Stretch }
 
@@ -38,12 +39,6 @@ pub fn Starts.find<E>(
   }
 
   Starts { known: densest_first(known), random: untried }
-}
-
-// Orders points as starts. A sparse one that came first could shut out a whole dense area.
-pub fn densest_first(take points: List<Point>) -> List<Point> {
-  points.sort_by(point => point.spacing)
-  points
 }
 
 // The points in `base` are all put down before any is grown from, so growth only fills their gaps.

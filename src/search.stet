@@ -20,7 +20,8 @@
 import ./grid { Grid }
 import ./index { Index }
 import ./plan { Plan }
-import ./round { Round, Starts, densest_first }
+import ./round { Round, Starts }
+import ./selection { blended, densest_first, far_denser, thinned }
 import ./space { Bounds, Point }
 import ./stretch { Stretch, rungs_per_doubling, top_rung }
 
@@ -128,14 +129,6 @@ fn Search.base(self) -> List<Point> {
   far_denser(full.points, @short.points, @short.rung - full.rung) + dense_starts
 }
 
-// Returns the points that have less than half the spacing of the sparsest of the others, allowing
-// for how many rungs higher those are.
-fn far_denser(points: [Point], others: [Point], rungs_higher: Int) -> List<Point> {
-  sparsest = others.max_by(point => point.spacing) else return []
-  half = sparsest.spacing / 2.0 / (F64(rungs_higher) / F64(rungs_per_doubling)).exp2()
-  points.filter(point => point.spacing < half)
-}
-
 pub fn Search.is_finishing(self) -> Bool { @purpose is :finish(_) }
 
 // Whether a fresh round that was short with these new points should be run again, tightly. That's
@@ -173,7 +166,7 @@ pub fn Search.record(edit self, take points: List<Point>) {
     // Reaching the limit means that there's room which the top-up missed, and the search goes back
     // up. It only does that once from a rung, so that it ends.
     :redo(topped_up) if @rung < @lowest_open_rung() =>
-      @purpose = :finish(@blended(topped_up, densest_first(points)))
+      @purpose = :finish(blended(topped_up, densest_first(points), @count, @grid))
     :probe | :redo(_) => @move_up(points)
   }
 }
@@ -181,33 +174,6 @@ pub fn Search.record(edit self, take points: List<Point>) {
 // The lowest rung that's above every full round.
 fn Search.lowest_open_rung(self) -> Size {
   if @full is some(full) { full.rung + 1 } else { 0 }
-}
-
-// Drops points at even intervals, so that dense and sparse keep their proportions. The sparsest are
-// the last to go, since one of those may be all that covers much of the region.
-fn thinned(take points: List<Point>, count: Size) -> List<Point> {
-  sorted = densest_first(points)
-  List.filled_by(count, i => sorted[sorted.size - 1 - i * sorted.size / count])
-}
-
-// Brings points that cover the region up to the count, from a fuller round on the same rung. Each
-// that's brought in displaces just those that it crowds, so it stands near the ground they covered.
-fn Search.blended(self, covering: [Point], fuller: [Point]) -> List<Point> {
-  var index = Index.new(@grid.inner), displaced = Set<Size>(), points = List<Point>()
-  for point in covering { index.add(point) }
-  for point in fuller {
-    if points.size + covering.size - displaced.size == @count { break }
-    points.push(point)
-    for id in index.find_near(point.position, point.spacing, @grid.doubt(point.position)) {
-      if @grid.crowds(covering[id], point.position, point.spacing) { displaced.add(id) }
-    }
-  }
-
-  for id, point in covering {
-    if not displaced.has(id) { points.push(point) }
-  }
-
-  points
 }
 
 fn Search.move_down(edit self, take points: List<Point>) {
