@@ -14,9 +14,6 @@ import ./stretch { Stretch }
 // enough for spacings that differ by a factor of a trillion.
 const tries_per_heading = 64
 
-// A tight try goes at most this share of a spacing past the first, and not a whole one.
-const tight_share = 0.25
-
 // What came of trying a position. If it was crowded, this has the id of a point that's in the way,
 // and the spacing at the position. It overflows if a stretched spacing would be infinite.
 pub type Outcome = added(Size) | outside | crowded(Size, F64) | overflows | full
@@ -27,8 +24,8 @@ pub type Growth {
   pub readonly stretch: Stretch,
   // Growth stops once it has this many new points.
   pub readonly limit: Size?,
-  // Tight growth tries closer to each parent, and so fits more points in.
-  is_tight: Bool,
+  // Tries fall in a ring around their parent, which begins one spacing out and is this many wide.
+  ring_width: F64,
   bounds: Bounds,
   grid: Grid,
   pub readonly index: Index,
@@ -71,7 +68,7 @@ pub fn Growth.new<E>(
   spacing_at: fn([F64]) -> F64 fails E,
   limit: Size? = none,
   stretch: Stretch = Stretch {},
-  is_tight: Bool = false,
+  ring_width: F64 = 1.0,
 ) -> Growth fails Problem | E {
   claim if succeeds { result.limit == limit and identical(result.stretch, stretch) }
   claim if succeeds {
@@ -101,7 +98,7 @@ pub fn Growth.new<E>(
   for id in active { is_parent[id] = true }
   is_finite = index.points.all(point => point.spacing.is_finite())
   grid = Grid.new(plan.steps, bounds)
-  Growth { plan, stretch, limit, is_tight, bounds, grid, index, active, is_parent, is_finite }
+  Growth { plan, stretch, limit, ring_width, bounds, grid, index, active, is_parent, is_finite }
 }
 
 // Returns the ids of the placed points to grow from. It leaves out one that's well inside the
@@ -176,7 +173,7 @@ pub fn Growth.spread<E>(
   }
 }
 
-// Adds points between one and two spacings from the parent, until too many tries in a row miss.
+// Adds points in the ring around the parent, until too many tries in a row miss.
 fn Growth.surround<E>(
   edit self,
   parent: Point,
@@ -211,7 +208,7 @@ fn Growth.surround<E>(
 
     // Every distance is as likely. Even chances by volume would, in many dimensions, put nearly all
     // tries at the far edge, and leave the scatter loose.
-    stretch = 1.0 + check_random(random()) * if @is_tight { tight_share } else { 1.0 }
+    stretch = 1.0 + check_random(random()) * @ring_width
     var distance = parent.spacing * origin.rest_of(stretch)
     for _ in 0..tries_per_heading {
       @grid.inner.step(edit position, origin.position, heading, distance)

@@ -48,7 +48,7 @@ pub data Round {
   stretch: Stretch = Stretch {},
   base: List<Point> = [],
   starts: Starts = Starts {},
-  is_tight: Bool = false,
+  ring_width: F64 = 1.0,
 }
 
 pub fn Round.run<E>(
@@ -65,7 +65,7 @@ pub fn Round.run<E>(
   claim if succeeds { result.agrees_with(is_inside, spacing_at) }
   claim if fails Problem(problem) { plan.has_cause_for(problem, spacing_at) }
 
-  var growth = Growth.new(plan, spacing_at, @limit, @stretch, @is_tight)
+  var growth = Growth.new(plan, spacing_at, @limit, @stretch, @ring_width)
   for point in @base { _ = growth.try_add(point.position, is_inside, spacing_at) }
   for point in @starts.known {
     _ = growth.try_add(point.position, is_inside, spacing_at)

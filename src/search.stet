@@ -10,15 +10,10 @@
 // that round to end. Its points then only take the place of some of the top-up's, so the answer
 // always rests on a round that covered the region.
 //
-// On coarse steps, many rungs in a row allow the same points. Whether a round there is short is
-// then down to luck and to how its tries were rounded, and the rungs above it may have room. So
-// after a near miss on such a plateau, rounds grow tightly, which holds more than an ordinary
-// scatter would.
-//
 // This only proposes rounds, so no mistake here can break the rules that growth keeps.
 
 import ./grid { Grid }
-import ./index { Index }
+import ./packing { Packing }
 import ./plan { Plan }
 import ./round { Round, Starts }
 import ./selection { blended, densest_first, far_denser, thinned }
@@ -28,18 +23,14 @@ import ./stretch { Stretch, rungs_per_doubling, top_rung }
 // A longer stride would cross empty rungs sooner, but take more full rounds to come back from.
 const max_stride = 16 * rungs_per_doubling
 
-// Rule 9 allows for a plateau of fewer rungs than this, and the answer one rung below it.
-const plateau_rungs = 2
-
-// A spacing of this many steps or more has no plateau that's as long as that.
-const fine_spacing = 16.0
-
 // The new points of a finished round.
-data Found { rung: Size, points: List<Point> = [], is_tight: Bool = false }
+data Found { rung: Size, points: List<Point> = [] }
 
 // What a round is for. One that finishes has a base, and is the answer if it's full. One that's
 // redone has the points of the top-up that was short, and may run past the count.
-type Purpose = probe | finish(List<Point>) | redo(List<Point>)
+// A lift is a probe that starts from the points of a full, tight round. They fit on the rest of
+// their plateau, so it needs no growth and no luck there.
+type Purpose = probe | lift | finish(List<Point>) | redo(List<Point>)
 
 pub type Search {
   count: Size,
@@ -55,7 +46,7 @@ pub type Search {
   // The next round.
   rung: Size,
   purpose: Purpose,
-  is_tight: Bool = false,
+  packing: Packing = :ordinary,
   // The latest fresh round that was short, and the highest that was full.
   short: Found,
   full: Found? = none,
@@ -108,7 +99,7 @@ pub fn Search.next_round(self) -> Round {
     stretch: Stretch.at(@rung),
     base: @base(),
     starts: Starts { known, random: @starts.random },
-    is_tight: @is_tight,
+    ring_width: @packing.ring_width,
   }
 }
 
@@ -116,38 +107,33 @@ fn Search.limit(self) -> Size {
   if @purpose is :redo(topped_up) { max(2 * (topped_up.size + 1), @count) } else { @count }
 }
 
+fn Search.base(self) -> List<Point> {
+  match @purpose {
+    :probe | :redo(_) => @dense_points()
+    :lift => (@full else panic("a lift comes after a full round")).points
+    :finish(base) => base
+  }
+}
+
 // Even a fresh round puts down what's known of dense patches before it grows. Sparse points would
 // otherwise shut out more or less of a patch by luck, and the count would leap from round to round.
-fn Search.base(self) -> List<Point> {
-  if @purpose is :finish(base) { return base }
+fn Search.dense_points(self) -> List<Point> {
   dense_starts = far_denser(@starts.known, @starts.known, 0)
   full = @full else return dense_starts
-
-  // A tight round's points fit on the rest of their plateau, so a probe there needs no growth and
-  // no luck.
-  if full.is_tight and @purpose is :probe { return full.points }
   far_denser(full.points, @short.points, @short.rung - full.rung) + dense_starts
 }
 
-pub fn Search.is_finishing(self) -> Bool { @purpose is :finish(_) }
-
-// Whether a fresh round that was short with these new points should be run again, tightly. That's
-// if it was a near miss, and they'd all fit on higher rungs too.
 pub fn Search.should_tighten(self, points: [Point]) -> Bool {
-  if @is_tight or 4 * points.size < 3 * @count { return false }
-  is_coarse =
-    @grid.steps.any(step => points.any(point => step <= point.spacing < fine_spacing * step))
-  if not is_coarse { return false }
-
-  var index = Index.new(@grid.inner)
-  for point in points {
-    spacing = Stretch.at(plateau_rungs).apply(point.spacing)
-    if index.find_crowding(point.position, spacing) is not none { return false }
-    index.add(Point { ..point, spacing })
-  }
-
-  true
+  @packing.should_tighten(points, @count, @grid)
 }
+
+// Makes the next round one that finds out whether this rung has room.
+fn Search.try_rung(edit self, rung: Size) {
+  @rung = rung
+  @purpose = if @packing is :packed { :lift } else { :probe }
+}
+
+pub fn Search.is_finishing(self) -> Bool { @purpose is :finish(_) }
 
 // Moves on from a round that found these new points, and was neither the answer nor a fresh round
 // that came up short on rung 0 for good.
@@ -160,14 +146,14 @@ pub fn Search.record(edit self, take points: List<Point>) {
       @purpose = :finish(points)
       @rung = top_rung
     }
-    :probe | :redo(_) if is_short and @should_tighten(points) => @is_tight = true
-    :probe | :redo(_) if is_short => @move_down(points)
+    :probe | :lift | :redo(_) if is_short and @should_tighten(points) => @packing = :tight
+    :probe | :lift | :redo(_) if is_short => @move_down(points)
     :redo(_) if points.size < @limit() => @purpose = :finish(thinned(points, @count))
     // Reaching the limit means that there's room which the top-up missed, and the search goes back
     // up. It only does that once from a rung, so that it ends.
     :redo(topped_up) if @rung < @lowest_open_rung() =>
       @purpose = :finish(blended(topped_up, densest_first(points), @count, @grid))
-    :probe | :redo(_) => @move_up(points)
+    :probe | :lift | :redo(_) => @move_up(points)
   }
 }
 
@@ -183,8 +169,7 @@ fn Search.move_down(edit self, take points: List<Point>) {
   next = max(lowest, if is_far_too_low { (@rung + lowest) / 2 } else { guess })
   @short = Found { rung: @rung, points }
   if next < @rung {
-    @rung = next
-    @purpose = :probe
+    @try_rung(next)
   } else {
     @rung -= 1
     @purpose = :finish(@short.points)
@@ -225,14 +210,16 @@ fn rungs_between(from: Size, to: Size) -> F64 {
 }
 
 fn Search.move_up(edit self, take points: List<Point>) {
-  @full = Found { rung: @rung, points: densest_first(points), is_tight: @is_tight }
-  @purpose = :probe
+  @full = Found { rung: @rung, points: densest_first(points) }
+  if @packing is :tight { @packing = :packed }
 
   // With no rung left in between, the short round may have been unlucky, so it's tried again. If
   // it was, each move up is twice the last.
-  @rung = if @rung + 1 < @short.rung {
-    (@rung + @short.rung) / 2
-  } else {
-    @rung + 1 + max(@rung - @short.rung, 0)
-  }
+  @try_rung(
+    if @rung + 1 < @short.rung {
+      (@rung + @short.rung) / 2
+    } else {
+      @rung + 1 + max(@rung - @short.rung, 0)
+    }
+  )
 }
