@@ -1,6 +1,7 @@
 // Runs the search against made-up regions, where a formula says how many points fit on each rung.
 
 import random
+import ./stretch { rungs_per_doubling }
 
 data Ending { rung: Size, rounds: Int, points_made: Int }
 
