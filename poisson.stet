@@ -181,18 +181,11 @@ pub fn scatter_exactly<E>(
   var search = Search.new(plan, count, Starts.find(plan, is_inside, spacing_at, random))
   loop {
     growth = search.next_round().run(plan, is_inside, spacing_at, random)
-    (found, stretch) = (growth.new_count(), growth.stretch)
-    if search.is_finishing() {
-      if found == count and stretch.doublings == 0 {
-        return Scaled { points: growth.into_points(), scale: stretch.scale }
-      }
-    } else if found < count and stretch == Stretch {} {
-      if not search.should_tighten(growth.index.points[plan.placed.size..]) {
-        fail Problem.too_few_points(count, found)
-      }
+    match search.record(growth.new_points()) {
+      :answer => return Scaled { scale: growth.stretch.scale, points: growth.into_points() }
+      :too_few => fail Problem.too_few_points(count, growth.new_count())
+      :go_on => {}
     }
-
-    search.record(growth.into_new_points())
   }
 }
 

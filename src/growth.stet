@@ -119,14 +119,11 @@ fn worth_growing(placed: [Point], extent: Bounds) -> List<Size> {
 
 pub fn Growth.new_count(self) -> Size { @index.points.size - @plan.placed.size }
 
+pub fn Growth.new_points(self) -> [Point] { @index.points[@plan.placed.size..] }
+
 pub fn Growth.is_full(self) -> Bool { @limit is some(limit) and @new_count() == limit }
 
 pub fn Growth.into_points(take self) -> List<Point> { @index.into_points() }
-
-pub fn Growth.into_new_points(take self) -> List<Point> {
-  var points = @index.into_points()
-  points.split_off(@plan.placed.size)
-}
 
 // Tries to add a point at a random position in the box.
 pub fn Growth.try_start<E>(

@@ -26,18 +26,14 @@ fn run(
     next = search.next_round()
     found = min(max(room_at(search.rung), next.base.size), next.limit)
     points_made += found
-    is_over = if search.is_finishing() {
-      found == count and search.rung <= top_rung
-    } else {
-      found < count and search.rung == 0
+    points = List.filled(found, Point { position: plan.low, spacing: next.stretch.apply(spacing) })
+    match search.record(points) {
+      :answer => expect found == count and search.rung <= top_rung
+      :too_few => expect found < count and search.rung == 0
+      :go_on => continue
     }
 
-    if is_over { return Ending { rung: search.rung, rounds, points_made } }
-
-    search.record(List.filled(found, Point {
-      position: plan.low,
-      spacing: next.stretch.apply(spacing),
-    }))
+    return Ending { rung: search.rung, rounds, points_made }
   }
 
   panic("the search didn't end")
@@ -115,4 +111,13 @@ test "on tiles, it takes few rounds to fill them all, or to find that there are 
   } else {
     Stretch.at(ending.rung + 1).apply(spacing) >= 0.01
   }
+}
+
+test "a near miss on a plateau at scale 1 is run again tightly, before the search gives up" {
+  plan = Plan { low: [0.0], high: [58.0], min_spacing: 1.5, max_spacing: 1.5, steps: [1.0] }
+  points = List.filled_by(30, i => Point { position: [2.0 * F64(i)], spacing: 1.5 })
+  var search = Search { ..Search.new(plan, 31, Starts {}), rung: 0 }
+  expect search.record(points) == :go_on
+  expect search.rung == 0 and search.next_round().ring_width < 1.0
+  expect search.record(points) == :too_few
 }
