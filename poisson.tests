@@ -80,7 +80,7 @@ test "the region is only asked about the box, and the spacing about the region" 
   )
 }
 
-test "growth crosses from a dense area to a sparse one, at a step or up a steep slope" {
+test "growth crosses from a dense area to a sparse one, at a jump or up a steep slope" {
   var rng = random.new(each(1..=3))
   slope = each(0.8, 1000.0)
   plan = Plan {

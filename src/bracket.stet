@@ -72,7 +72,7 @@ pub fn Bracket.record_full(edit self, rung: Size, take points: List<Point>) -> S
   if rung + 1 < @short.rung { return (rung + @short.rung) / 2 }
 
   // With no rung left in between, the short round may have been unlucky, so it's tried again. If
-  // it was, each move up is twice the last.
+  // it was, each climb is twice the last.
   rung + 1 + max(rung - @short.rung, 0)
 }
 

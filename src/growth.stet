@@ -1,4 +1,8 @@
 // Bridson's method: each point tries to add others around it, until it runs out of room.
+//
+// A try is one attempt by a parent. It makes a move, which goes some distance along a heading. The
+// try's radius is that distance in spacings, and is random. A step is only ever the plan's step,
+// which positions are rounded to, and a stretch is only ever the scale of an exact count.
 
 import ./blockers { Blockers }
 import ./draws
@@ -12,7 +16,10 @@ import ./stretch { Stretch }
 // along its heading, since growth could otherwise never cross from a dense area to a sparse one.
 // On the worst slope each move goes only one to two times as far as the last, and this many are
 // enough for spacings that differ by a factor of a trillion.
-const tries_per_heading = 64
+const max_moves_per_try = 64
+
+// A hop goes on past at most this many multiples that placed points take up, as rule 5 says.
+const max_passed_per_hop = 64
 
 // What came of trying a position. If it was crowded, this has the id of a point that's in the way,
 // and the spacing at the position. It overflows if a stretched spacing would be infinite.
@@ -190,7 +197,7 @@ fn Growth.surround<E>(
     after Growth.try_add returned :added(_) { draws.direction.calls.size >= @plan.attempts }
   }
 
-  origin = @grid.inner.step_origin(parent)
+  origin = @grid.inner.origin_of_moves(parent)
   var heading = List.filled(@bounds.dimensions(), 0.0)
   var position = List.filled(@bounds.dimensions(), 0.0)
   var blockers = Blockers.new(), misses = 0
@@ -205,10 +212,10 @@ fn Growth.surround<E>(
 
     // Every distance is as likely. Even chances by volume would, in many dimensions, put nearly all
     // tries at the far edge, and leave the scatter loose.
-    stretch = 1.0 + check_random(random()) * @ring_width
-    var distance = parent.spacing * origin.rest_of(stretch)
-    for _ in 0..tries_per_heading {
-      @grid.inner.step(edit position, origin.position, heading, distance)
+    radius = 1.0 + check_random(random()) * @ring_width
+    var distance = parent.spacing * origin.rest_of(radius)
+    for _ in 0..max_moves_per_try {
+      @grid.inner.move(edit position, origin.position, heading, distance)
       if @grid.has_steps { @grid.round(edit position) }
       if blockers.cover(position) { break }
       match @try_add(position, is_inside, spacing_at) {
@@ -218,8 +225,8 @@ fn Growth.surround<E>(
           break
         }
         :crowded(_, spacing)
-          if spacing * stretch > distance and @grid.crowds(parent, position, spacing) =>
-            distance = spacing * stretch
+          if spacing * radius > distance and @grid.crowds(parent, position, spacing) =>
+            distance = spacing * radius
         :crowded(id, _) => {
           blockers.add(@index.points[id])
           break
@@ -262,7 +269,7 @@ fn Growth.hop_around<E>(
   claim if fails Problem(problem) { (old @plan).has_cause_for(problem, spacing_at) }
 
   if @plan.attempts == 0 or not @grid.steps.any(step => needs_hops(step, parent.spacing)) { return }
-  var from = @grid.inner.step_origin(parent).position
+  var from = @grid.inner.origin_of_moves(parent).position
   @grid.round(edit from)
 
   // A placed point may be clear of its own nearest multiples.
@@ -298,7 +305,7 @@ fn Growth.hop<E>(
   if not @bounds.spans(hop.axis, position[hop.axis]) { return }
 
   // Tries and moves share a loop, since each level of loops multiplies the time of proved.stet.
-  var distance = least_distance, stretch = 1.0, misses = 0, moves = 0, passed = 0
+  var distance = least_distance, radius = 1.0, misses = 0, moves = 0, passed = 0
   while misses < @plan.attempts {
     // The first try strays a little, so that no row copies the last. The second goes straight, as a
     // narrow passage may. The rest stray ever farther, in search of one that slants.
@@ -312,13 +319,13 @@ fn Growth.hop<E>(
     @grid.round(edit position)
     match @try_add(position, is_inside, spacing_at) {
       :crowded(_, spacing) if @grid.crowds(parent, position, spacing) => {
-        // A try keeps one stretch. Fresh ones would average out, too small for the worst slope.
-        if moves == 0 { stretch = 1.0 + check_random(random()) }
-        distance = max(distance + step, spacing * stretch)
+        // A try keeps one radius. Fresh ones would average out, too small for the worst slope.
+        if moves == 0 { radius = 1.0 + check_random(random()) }
+        distance = max(distance + step, spacing * radius)
         moves += 1
-        if moves < tries_per_heading { continue }
+        if moves < max_moves_per_try { continue }
       }
-      :crowded(id, _) if passed < tries_per_heading and hop.goes_past(id, @is_parent) => {
+      :crowded(id, _) if passed < max_passed_per_hop and hop.goes_past(id, @is_parent) => {
         distance += step
         passed += 1
         continue

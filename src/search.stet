@@ -67,14 +67,14 @@ pub fn Search.new(plan: Plan, count: Size, take starts: Starts) -> Search {
 pub fn Search.record(edit self, points: [Point]) -> Verdict {
   has_count = points.size >= @count
   match (@purpose, has_count) {
-    (:probe | :lift, true) => @move_up(points)
+    (:probe | :lift, true) => @go_up(points)
     (:probe | :lift | :redo(_), false) => {
       if @packing.should_tighten(points, @count, @grid) {
         @packing = :tight
       } else if @stretch() == Stretch {} {
         return :too_few
       } else {
-        @move_down(points)
+        @go_down(points)
       }
     }
     (:finish(_), true) => {
@@ -92,7 +92,7 @@ pub fn Search.record(edit self, points: [Point]) -> Verdict {
       } else if @rung >= @bracket.lowest_open_rung() {
         // There's room that the top-up missed. The search only goes back up from a rung once, so
         // that it ends.
-        @move_up(points)
+        @go_up(points)
       } else {
         // A dense patch has too much room for this round to end, so the answer has to rest on the
         // top-up, which covered the region.
@@ -105,13 +105,13 @@ pub fn Search.record(edit self, points: [Point]) -> Verdict {
 }
 
 // Goes to a higher rung, after a round that was full.
-fn Search.move_up(edit self, take points: List<Point>) {
+fn Search.go_up(edit self, take points: List<Point>) {
   if @packing is :tight { @packing = :packed }
   @try_rung(@bracket.record_full(@rung, points))
 }
 
 // Goes to a lower rung, after a round that was short. If it was only just short, it's topped up.
-fn Search.move_down(edit self, take points: List<Point>) {
+fn Search.go_down(edit self, take points: List<Point>) {
   if @bracket.record_short(@rung, points) is some(lower) {
     @try_rung(lower)
   } else {

@@ -40,19 +40,19 @@ pub fn Bounds.contains(self, position: [F64]) -> Bool {
 }
 
 // Turns a heading away from the axes on which the box is thin for this spacing. Otherwise nearly
-// every step in a thin box would leave it, and every step in a flat one.
+// every move in a thin box would leave it, and every move in a flat one.
 pub fn Bounds.flatten(self, edit heading: [F64], spacing: F64) {
   for axis, edit x in heading {
     if @room(axis) < spacing { x *= @room(axis) / spacing }
   }
 }
 
-// Where a point's steps start, and how far that is from the point, in its spacings.
+// Where a point's moves start, and how far that is from the point, in its spacings.
 pub data Origin { position: List<F64>, head_start: F64 }
 
-// A point's steps start at its position, unless it's within a step of the box, and outside it on a
-// thin axis. Flattened steps would never reach the box, so they start from its nearest point.
-pub fn Bounds.step_origin(self, point: Point) -> Origin {
+// A point's moves start at its position, unless it's within a move of the box, and outside it on a
+// thin axis. Flattened moves would never reach the box, so they start from its nearest point.
+pub fn Bounds.origin_of_moves(self, point: Point) -> Origin {
   var nearest = copy point.position, head_start = 0.0, is_off_thin_axis = false
   for axis, x in point.position {
     if @spans(axis, x) { continue }
@@ -65,10 +65,10 @@ pub fn Bounds.step_origin(self, point: Point) -> Origin {
   Origin { position: point.position, head_start: 0.0 }
 }
 
-// Returns what's left of a step of one to two spacings, after the head start. If that's longer than
-// some steps, they're all spread over the rest of the way, so that none pile up on the face.
-pub fn Origin.rest_of(self, stretch: F64) -> F64 {
-  if @head_start <= 1.0 { stretch - @head_start } else { (stretch - 1.0) * (2.0 - @head_start) }
+// Returns what's left of a radius of one to two spacings, after the head start. If that's longer
+// than some moves, they're all spread over the rest of the way, so that none pile up on the face.
+pub fn Origin.rest_of(self, radius: F64) -> F64 {
+  if @head_start <= 1.0 { radius - @head_start } else { (radius - 1.0) * (2.0 - @head_start) }
 }
 
 // The box is thin on an axis for any spacing that's larger than this.
@@ -77,9 +77,9 @@ fn Bounds.room(self, axis: Size) -> F64 { @width(axis) / 4.0 }
 // Puts `position` at a distance from `origin`. It goes the opposite way on any axis where it would
 // leave the box, because in many dimensions nearly every point is close to some faces.
 //
-// In a long, thin box it wraps around on an axis where neither way fits, which makes the step a
-// little shorter. With many such axes, too few steps would otherwise be left to carry growth along.
-pub fn Bounds.step(self, edit position: [F64], origin: [F64], heading: [F64], distance: F64) {
+// In a long, thin box it wraps around on an axis where neither way fits, which makes the move a
+// little shorter. With many such axes, too few moves would otherwise be left to carry growth along.
+pub fn Bounds.move(self, edit position: [F64], origin: [F64], heading: [F64], distance: F64) {
   var is_inside = true
   for axis, edit x in position {
     offset = heading[axis] * distance

@@ -8,17 +8,17 @@ test "a box includes its faces, and nothing beyond them" {
   expect not bounds.contains([F64.nan(), 0.0])
 }
 
-test "a step turns back on just the axes where it would leave the box" {
+test "a move turns back on just the axes where it would leave the box" {
   var position = [0.0, 0.0]
-  Bounds { low: [0.0, 0.0], high: [9.0, 9.0] }.step(edit position, [1.0, 8.0], [0.6, 0.8], 5.0)
+  Bounds { low: [0.0, 0.0], high: [9.0, 9.0] }.move(edit position, [1.0, 8.0], [0.6, 0.8], 5.0)
   expect position == [4.0, 4.0]
 }
 
-test "a step that fits neither way wraps around, only in a long box and from inside it" {
+test "a move that fits neither way wraps around, only in a long box and from inside it" {
   (length, y, expected) = each((10.0, 1.5, 2.5), (9.0, 1.5, -1.5), (10.0, 7.0, 4.0))
   var position = [0.0, 0.0]
   bounds = Bounds { low: [0.0, 1.0], high: [length, 3.0] }
-  bounds.step(edit position, [1.0, y], [0.8, 0.6], 5.0)
+  bounds.move(edit position, [1.0, y], [0.8, 0.6], 5.0)
   expect position == [5.0, expected]
 }
 
@@ -69,19 +69,20 @@ test "a heading shrinks on just the axes that are less than four spacings wide" 
   expect heading == [1.0, 1.0, 0.75, 0.0]
 }
 
-test "steps start from the nearest face only on a thin axis, and from within two spacings" {
+test "moves start from the nearest face only on a thin axis, and from within two spacings" {
   bounds = Bounds { low: [0.0, 0.0], high: [8.0, 7.0] }
   (y, expected) = each((3.0, 3.0), (-3.9, 0.0), (10.9, 7.0), (-4.0, -4.0), (11.0, 11.0))
-  origin = bounds.step_origin(Point { position: [1.0, y], spacing: 2.0 })
+  origin = bounds.origin_of_moves(Point { position: [1.0, y], spacing: 2.0 })
   expect origin == Origin { position: [1.0, expected], head_start: (y - expected).abs() / 2.0 }
 
   // A point that's outside on a wide axis moves only if it's outside on a thin one too.
-  expect bounds.step_origin(Point { position: [-1.0, 3.0], spacing: 2.0 }).position == [-1.0, 3.0]
-  corner = bounds.step_origin(Point { position: [-1.5, -2.0], spacing: 2.0 })
+  expect bounds.origin_of_moves(Point { position: [-1.0, 3.0], spacing: 2.0 }).position
+    == [-1.0, 3.0]
+  corner = bounds.origin_of_moves(Point { position: [-1.5, -2.0], spacing: 2.0 })
   expect corner == Origin { position: [0.0, 0.0], head_start: 1.25 }
 }
 
-test "the way to the face is part of a step" {
+test "the way to the face is part of a move" {
   (head_start, least, most) = each((0.0, 1.0, 2.0), (0.25, 0.75, 1.75), (1.5, 0.0, 0.5))
   origin = Origin { position: [0.0], head_start }
   expect [1.0, 1.5, 2.0].map(x => origin.rest_of(x)) == [least, (least + most) / 2.0, most]

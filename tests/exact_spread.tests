@@ -103,7 +103,7 @@ test "every island that a start lands in gets its share, though most starts miss
 }
 
 test "with no random starts, only an island with a placed point is filled" {
-  // The gap is wider than a step at the answer's scale, but not than one in the early rounds.
+  // The gap is wider than a move at the answer's scale, but not than one in the early rounds.
   plan = Plan { ..cube(2, 30.0, 1e-9), placed: [[2.0, 2.0]], start_attempts: 0 }
   scaled = checked_exactly(plan, 50, each(1..=20), at => at[0] < 10.0 or at[0] > 18.0, _ => 1e-9)
   expect scaled.points.all(point => point.position[0] < 10.0)

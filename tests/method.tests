@@ -216,10 +216,10 @@ test "a try that finds a larger spacing moves straight out to it, for at most 64
   // The first try is some multiple of the parent's spacing away, and each of the rest is the same
   // multiple of the spacing that the last one found.
   expect points.size == 1 and asked.size == 64
-  stretch = distance(asked[0], [0.0, 0.0])
+  radius = distance(asked[0], [0.0, 0.0])
   for i in 1..64 {
     for axis in 0..2 {
-      expect (asked[i][axis] / asked[i - 1][axis] - 3.0 * stretch).abs() < 1e-9
+      expect (asked[i][axis] / asked[i - 1][axis] - 3.0 * radius).abs() < 1e-9
     }
   }
 }

@@ -9,7 +9,7 @@ import random
 import ./helpers { cube, distance }
 import /poisson { Plan, scatter }
 
-// Two parts, with a gap between them that's too wide for a step, and a round hole in each.
+// Two parts, with a gap between them that's too wide for a move, and a round hole in each.
 fn is_land(at: [F64]) -> Bool {
   at[0].floor_mod(10.0) < 7.0 and (at[0].floor_mod(10.0) - 3.0).hypot(at[1] - 4.0) > 1.5
 }
@@ -37,14 +37,14 @@ fn Model.spread(edit self) {
     while misses < @plan.attempts {
       angle = tau * @rng.float()
       radius = 1.0 + @rng.float()
-      x = @step(parent[0], radius * angle.cos())
-      y = @step(parent[1], radius * angle.sin())
+      x = @move(parent[0], radius * angle.cos())
+      y = @move(parent[1], radius * angle.sin())
       misses = if @try_add([x, y]) { 0 } else { misses + 1 }
     }
   }
 }
 
-fn Model.step(self, from: F64, offset: F64) -> F64 {
+fn Model.move(self, from: F64, offset: F64) -> F64 {
   if 0.0 <= from + offset <= @plan.high[0] { from + offset } else { from - offset }
 }
 

@@ -8,7 +8,7 @@ import /poisson { Plan, scatter }
 // README.md promises that growth follows a passage that's this many spacings wide.
 const least_width = 3.0
 
-// The longest stretch with no point in it, from 0 to `length`, given how far along each point is.
+// The longest gap between points, from 0 to `length`, given how far along each point is.
 fn longest_gap(places: [F64], length: F64) -> F64 {
   ends = (places + [0.0, length]).sorted()
   var longest = 0.0
@@ -16,7 +16,7 @@ fn longest_gap(places: [F64], length: F64) -> F64 {
   longest
 }
 
-// With several thin axes, most steps once left the box, and growth died out along the way.
+// With several thin axes, most moves once left the box, and growth died out along the way.
 test "growth runs the length of a box that's thin on many axes" {
   (dimensions, width, length) = each((4, 0.1, 20_000.0), (6, 0.5, 5000.0), (12, 0.2, 2000.0))
   var plan = cube(dimensions, width)
