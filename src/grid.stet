@@ -1,9 +1,15 @@
 // The positions that a plan's steps allow.
 
-import ./space { Bounds, Point, is_within }
+import ./space { Bounds }
 
 // This many steps from zero, there's a multiple between any two floats.
 const too_many_steps = 9_007_199_254_740_992.0
+
+// With a step such as 0.1, a coordinate counts as a multiple if it's within this share of one. The
+// step, the product and a face that the caller typed are each rounded, by up to half an epsilon.
+// This is three times their sum, and is the 15 digits that README.md promises. The margin in
+// crowding.stet has to cover it.
+pub const on_step_tolerance = 1e-15
 
 pub type Grid {
   // One for each axis, or none at all. An axis whose step is 0 is free.
@@ -70,42 +76,7 @@ pub fn Grid.flatten(self, edit heading: [F64], spacing: F64) {
   }
 }
 
-// Whether a point at this position would be too close to that one, as floats or as the caller
-// counts. A float can't hold 1000.1, so the gap from 1000 comes out as a little more than 0.1.
-pub fn Grid.crowds(self, point: Point, position: [F64], spacing: F64) -> Bool {
-  claim if @steps.all(step => step == 0.0) { result == point.crowds(position, spacing) }
-
-  if point.crowds(position, spacing) { return true }
-  if not @has_steps { return false }
-  gaps = List.filled_by(position.size, axis => {
-    counted_gap(point.position[axis], position[axis], @steps[axis])
-  })
-
-  is_within(gaps, List.filled(gaps.size, 0.0), max(point.spacing, spacing))
-}
-
-// At least as much as rounding this position to the steps can add to a distance from it.
-pub fn Grid.doubt(self, position: [F64]) -> F64 {
-  var doubt = 0.0
-  for axis, step in @steps {
-    doubt = doubt.hypot(min(1e-14 * position[axis].abs(), step / 2.0))
-  }
-
-  doubt
-}
-
-// The distance between two coordinates, less what rounding may have added to it.
-fn counted_gap(a: F64, b: F64, step: F64) -> F64 {
-  (gap, rounding) = ((a - b).abs(), 2.0 * F64.epsilon())
-  if step == 0.0 { return gap }
-  if is_on_step(a, step) and is_on_step(b, step) {
-    nearest_multiple(gap, step) * (1.0 - rounding)
-  } else {
-    max(gap - rounding * max(a.abs(), b.abs()), 0.0)
-  }
-}
-
-fn nearest_multiple(x: F64, step: F64) -> F64 {
+pub fn nearest_multiple(x: F64, step: F64) -> F64 {
   count = x / step
   if count.abs() >= too_many_steps { x } else { without_minus_zero(count.round() * step) }
 }
@@ -121,7 +92,7 @@ fn without_minus_zero(x: F64) -> F64 {
   if x == 0.0 { 0.0 } else { x }
 }
 
-fn is_on_step(x: F64, step: F64) -> Bool {
+pub fn is_on_step(x: F64, step: F64) -> Bool {
   claim result == is_multiple(x, step)
 
   if x == 0.0 { return x.bits() == 0 }
@@ -133,7 +104,7 @@ fn is_on_step(x: F64, step: F64) -> Bool {
   if is_exact {
     x == count.round() * step
   } else {
-    (x - count.round() * step).abs() <= 1e-15 * x.abs()
+    (x - count.round() * step).abs() <= on_step_tolerance * x.abs()
   }
 }
 
@@ -145,7 +116,7 @@ pub spec fn is_on_steps(position: [F64], steps: [F64]) -> Bool {
 
 // Whether x is a whole number of steps, and isn't -0. That's exact for a step of at most 33
 // significant bits, and otherwise right to 15 digits. A step that's finer than x's last digit
-// allows any x.
+// allows any x. This repeats `is_on_step` and its numbers, so that one slip can't change both.
 spec fn is_multiple(x: F64, step: F64) -> Bool {
   if x == 0.0 { return x.bits() == 0 }
   if (x / step).abs() >= 9_007_199_254_740_992.0 { return true }

@@ -5,6 +5,7 @@
 // which positions are rounded to, and a stretch is only ever the scale of an exact count.
 
 import ./blockers { Blockers }
+import ./crowding { find_too_close, is_too_close }
 import ./draws
 import ./grid { Grid, is_on_steps }
 import ./index { Index, is_clear_of }
@@ -116,7 +117,7 @@ fn worth_growing(placed: [Point], extent: Bounds) -> List<Size> {
   ids.sort_by(id => -placed[id].spacing)
   ids.retain(id => {
     core = Point { ..placed[id], spacing: placed[id].spacing / 4.0 }
-    is_apart = chosen.find_crowding(core.position, core.spacing) is none
+    is_apart = chosen.find_within_spacing(core.position, core.spacing) is none
     if is_apart { chosen.add(core) }
     is_apart
   })
@@ -225,7 +226,7 @@ fn Growth.surround<E>(
           break
         }
         :crowded(_, spacing)
-          if spacing * radius > distance and @grid.crowds(parent, position, spacing) =>
+          if spacing * radius > distance and is_too_close(@grid, parent, position, spacing) =>
             distance = spacing * radius
         :crowded(id, _) => {
           blockers.add(@index.points[id])
@@ -318,7 +319,7 @@ fn Growth.hop<E>(
     position[hop.axis] = start + hop.sign * distance
     @grid.round(edit position)
     match @try_add(position, is_inside, spacing_at) {
-      :crowded(_, spacing) if @grid.crowds(parent, position, spacing) => {
+      :crowded(_, spacing) if is_too_close(@grid, parent, position, spacing) => {
         // A try keeps one radius. Fresh ones would average out, too small for the worst slope.
         if moves == 0 { radius = 1.0 + check_random(random()) }
         distance = max(distance + step, spacing * radius)
@@ -363,7 +364,7 @@ pub fn Growth.try_add<E>(
 
   claim if succeeds and result is :crowded(id, _) {
     id < @index.points.size
-      and @grid.crowds(@index.points[id], position, @stretch.apply(spacing_at(position)))
+      and is_too_close(@grid, @index.points[id], position, @stretch.apply(spacing_at(position)))
   }
 
   claim if succeeds and result is :overflows {
@@ -385,7 +386,7 @@ pub fn Growth.try_add<E>(
 
   spacing = @stretch.apply(@plan.check_spacing(position, spacing_at(position)))
   if not (@is_finite and spacing.is_finite()) { return :overflows }
-  if find_in_way(@index, @grid, position, spacing) is some(other) {
+  if find_too_close(@grid, @index, position, spacing) is some(other) {
     return :crowded(other, spacing)
   }
 
@@ -393,25 +394,6 @@ pub fn Growth.try_add<E>(
   @active.push(id)
   @index.add(Point { position, spacing })
   :added(id)
-}
-
-// Returns the id of a point that's too close to this position, as floats go or on the steps.
-fn find_in_way(index: Index, grid: Grid, position: [F64], spacing: F64) -> Size? {
-  claim if result is some(id) {
-    id < index.points.size and grid.crowds(index.points[id], position, spacing)
-  }
-
-  claim if result is none {
-    every point in index.points { is_clear_of(point, position, spacing) }
-  }
-
-  if index.find_crowding(position, spacing) is some(id) { return id }
-  if not grid.has_steps { return none }
-  for id in index.find_near(position, spacing, grid.doubt(position)) {
-    if grid.crowds(index.points[id], position, spacing) { return id }
-  }
-
-  none
 }
 
 // Whether each point has the caller's spacing, and each new one is in the caller's region.

@@ -6,7 +6,7 @@
 // looks at. That one is then moved off, until the search finds no more.
 pub fn count_looks(index: Index, position: [F64], spacing: F64) -> Int {
   var decoys = List.filled(index.points.size, Point { position, spacing }), looks = 0
-  while index.root.find_crowding(decoys, position, spacing) is some(id) {
+  while index.root.find_within_spacing(decoys, position, spacing) is some(id) {
     decoys[id].position[0] = F64.infinity()
     looks += 1
   }

@@ -1,4 +1,5 @@
-// Finds the points that are too close to a position, without looking at them all.
+// Finds the points that are within a spacing of a position, without looking at them all. It knows
+// nothing of steps, so ask crowding.stet whether a position is too close to get a point.
 //
 // This is a k-d tree and not Bridson's grid, whose memory grows with the volume of the box, and
 // whose searches visit 3^dimensions cells or more. A leaf is cut through the middle of its cell,
@@ -42,28 +43,39 @@ pub fn Index.add(edit self, take point: Point) {
   @root.insert(@points, @points.size - 1)
 }
 
-// Returns the id of a point that's too close to this position, if there is one.
-pub fn Index.find_crowding(self, position: [F64], spacing: F64) -> Size? {
-  claim if result is some(id) { id < @points.size and @points[id].crowds(position, spacing) }
+// Returns the id of a point that's within its own spacing or this one of the position, if any is.
+pub fn Index.find_within_spacing(self, position: [F64], spacing: F64) -> Size? {
+  claim if result is some(id) {
+    id < @points.size and @points[id].is_within_spacing(position, spacing)
+  }
+
   claim if result is none {
     every point in @points { is_clear_of(point, position, spacing) }
   }
 
-  @root.find_crowding(@points, position, spacing)
+  @root.find_within_spacing(@points, position, spacing)
 }
 
-// Returns the ids of all the points that are too close to this position, or would be if the
-// spacings were larger by the margin, and by their own rounding.
-pub fn Index.find_near(self, position: [F64], spacing: F64, margin: F64) -> List<Size> {
+// Widens a spacing by a factor, and then by a length.
+pub data Margin { factor: F64, length: F64 }
+
+fn Margin.widen(self, spacing: F64) -> F64 { spacing * @factor + @length }
+
+// Returns the ids of all the points that are within a spacing of this position, once that's
+// widened.
+pub fn Index.all_within_margin(self, position: [F64], spacing: F64, margin: Margin) -> List<Size> {
   var ids = List<Size>()
-  @root.find_near(@points, position, spacing, margin, edit ids)
+  @root.add_within_margin(@points, position, spacing, margin, edit ids)
   ids
 }
 
 pub fn Index.into_points(take self) -> List<Point> { take @points }
 
-fn Node.find_crowding(self, points: [Point], position: [F64], spacing: F64) -> Size? {
-  claim if result is some(id) { id < points.size and points[id].crowds(position, spacing) }
+fn Node.find_within_spacing(self, points: [Point], position: [F64], spacing: F64) -> Size? {
+  claim if result is some(id) {
+    id < points.size and points[id].is_within_spacing(position, spacing)
+  }
+
   claim if result is none {
     every id, point in points {
       if @leads_to(id, point) { is_clear_of(point, position, spacing) }
@@ -73,7 +85,7 @@ fn Node.find_crowding(self, points: [Point], position: [F64], spacing: F64) -> S
   match self {
     :leaf(leaf) => {
       for id in leaf.ids {
-        if points[id].crowds(position, spacing) { return id }
+        if points[id].is_within_spacing(position, spacing) { return id }
       }
 
       none
@@ -82,38 +94,36 @@ fn Node.find_crowding(self, points: [Point], position: [F64], spacing: F64) -> S
       x = position[fork.axis]
       near = if x < fork.at { fork.below } else { fork.above }
       far = if x < fork.at { fork.above } else { fork.below }
-      if near.node.find_crowding(points, position, spacing) is some(id) { return id }
+      if near.node.find_within_spacing(points, position, spacing) is some(id) { return id }
       if (fork.at - x).abs() > max(far.reach, spacing) { return none }
-      far.node.find_crowding(points, position, spacing)
+      far.node.find_within_spacing(points, position, spacing)
     }
   }
 }
 
-fn Node.find_near(
+fn Node.add_within_margin(
   self,
   points: [Point],
   position: [F64],
   spacing: F64,
-  margin: F64,
+  margin: Margin,
   edit ids: List<Size>,
 ) {
   match self {
     :leaf(leaf) => for id in leaf.ids {
-      reach = widened(max(points[id].spacing, spacing), margin)
+      reach = margin.widen(max(points[id].spacing, spacing))
       if is_within(points[id].position, position, reach) { ids.push(id) }
     }
     :fork(fork) => {
       x = position[fork.axis]
       near = if x < fork.at { fork.below } else { fork.above }
       far = if x < fork.at { fork.above } else { fork.below }
-      near.node.find_near(points, position, spacing, margin, edit ids)
-      if (fork.at - x).abs() > widened(max(far.reach, spacing), margin) { return }
-      far.node.find_near(points, position, spacing, margin, edit ids)
+      near.node.add_within_margin(points, position, spacing, margin, edit ids)
+      if (fork.at - x).abs() > margin.widen(max(far.reach, spacing)) { return }
+      far.node.add_within_margin(points, position, spacing, margin, edit ids)
     }
   }
 }
-
-fn widened(spacing: F64, margin: F64) -> F64 { spacing * (1.0 + 1e-14) + margin }
 
 fn Node.insert(edit self, points: [Point], id: Size) {
   claim id < points.size and @leads_to(id, points[id])
@@ -216,5 +226,5 @@ spec fn Branch.leads_to(self, id: Int, point: Point) -> Bool {
 }
 
 pub spec fn is_clear_of(point: Point, position: [F64], spacing: F64) -> Bool {
-  point.position.size != position.size or not point.crowds(position, spacing)
+  point.position.size != position.size or not point.is_within_spacing(position, spacing)
 }

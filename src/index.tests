@@ -24,9 +24,10 @@ test "a search agrees with a look at every point" (seed: u32) {
   var index = Index.new(cube(dimensions, 64.0))
   for _ in 0..200 {
     point = random_point(edit rng, dimensions)
-    match index.find_crowding(point.position, point.spacing) {
-      some(id) => expect index.points[id].crowds(point.position, point.spacing)
-      none => expect not index.points.any(other => other.crowds(point.position, point.spacing))
+    match index.find_within_spacing(point.position, point.spacing) {
+      some(id) => expect index.points[id].is_within_spacing(point.position, point.spacing)
+      none =>
+        expect not index.points.any(other => other.is_within_spacing(point.position, point.spacing))
     }
 
     index.add(point)
@@ -43,7 +44,7 @@ test "a vast box makes a shallow tree" {
   var index = Index.new(Bounds { low: [F64.min_value()], high: [F64.max_value()] })
   for x in -500..500 { index.add(Point { position: [F64(x)], spacing: 1.0 }) }
   expect index.root.depth() < 40
-  for x in -500..500 { expect index.find_crowding([F64(x)], 0.1) is not none }
+  for x in -500..500 { expect index.find_within_spacing([F64(x)], 0.1) is not none }
 }
 
 test "a heap of points isn't cut for ever" {
@@ -51,7 +52,7 @@ test "a heap of points isn't cut for ever" {
   x = each(5.0, -100.0)
   for _ in 0..500 { index.add(Point { position: [x, x], spacing: 1.0 }) }
   expect index.root.depth() <= 16
-  expect index.find_crowding([x, x + 0.5], 0.1) is not none
+  expect index.find_within_spacing([x, x + 0.5], 0.1) is not none
 }
 
 // Returns the largest spacing in the node, and expects each branch's reach to be just its own.

@@ -37,7 +37,7 @@ fn is_on_plateau(points: [Point], grid: Grid) -> Bool {
   var index = Index.new(grid.inner)
   for point in points {
     spacing = Stretch.at(plateau_rungs).apply(point.spacing)
-    if index.find_crowding(point.position, spacing) is not none { return false }
+    if index.find_within_spacing(point.position, spacing) is not none { return false }
     index.add(Point { ..point, spacing })
   }
 

@@ -1,5 +1,6 @@
 // Orders, filters, thins and blends the points of earlier rounds, for a later round to begin with.
 
+import ./crowding { all_too_close }
 import ./grid { Grid }
 import ./index { Index }
 import ./space { Point }
@@ -34,9 +35,7 @@ pub fn blended(covering: [Point], fuller: [Point], count: Size, grid: Grid) -> L
   for point in fuller {
     if points.size + covering.size - displaced.size == count { break }
     points.push(point)
-    for id in index.find_near(point.position, point.spacing, grid.doubt(point.position)) {
-      if grid.crowds(covering[id], point.position, point.spacing) { displaced.add(id) }
-    }
+    displaced.extend(all_too_close(grid, index, point.position, point.spacing))
   }
 
   for id, point in covering {

@@ -101,8 +101,9 @@ pub fn Bounds.move(self, edit position: [F64], origin: [F64], heading: [F64], di
 
 pub fn Bounds.spans(self, axis: Size, x: F64) -> Bool { @low[axis] <= x <= @high[axis] }
 
-// Whether a point at this position, with this spacing, would be too close to self.
-pub fn Point.crowds(self, position: [F64], spacing: F64) -> Bool {
+// Whether the position is within the larger of the two spacings, taking floats as they are. This
+// knows nothing of steps, so ask crowding.stet whether a position is too close to get a point.
+pub fn Point.is_within_spacing(self, position: [F64], spacing: F64) -> Bool {
   require position.size == @position.size
 
   is_within(@position, position, max(@spacing, spacing))

@@ -35,8 +35,8 @@ test "positions whose gap overflows are far apart" {
 
 test "the larger of two spacings decides" {
   point = Point { position: [0.0], spacing: 2.0 }
-  expect point.crowds([1.5], 1.0) and not point.crowds([2.5], 1.0)
-  expect point.crowds([2.5], 3.0) and not point.crowds([3.5], 3.0)
+  expect point.is_within_spacing([1.5], 1.0) and not point.is_within_spacing([2.5], 1.0)
+  expect point.is_within_spacing([2.5], 3.0) and not point.is_within_spacing([3.5], 3.0)
 }
 
 // Compares the squares with no rounding at all.
