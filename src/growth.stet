@@ -1,8 +1,11 @@
-// Bridson's method: each point tries to add others around it, until it runs out of room.
+// Bridson's method: each point tries to add others around it, until it runs out of room. Coarse
+// steps need a second way of growing, which is in hops.stet.
 //
 // A try is one attempt by a parent. It makes a move, which goes some distance along a heading. The
 // try's radius is that distance in spacings, and is random. A step is only ever the plan's step,
 // which positions are rounded to, and a stretch is only ever the scale of an exact count.
+
+part hops
 
 import ./blockers { Blockers }
 import ./crowding { find_too_close, is_too_close }
@@ -18,9 +21,6 @@ import ./stretch { Stretch }
 // On the worst slope each move goes only one to two times as far as the last, and this many are
 // enough for spacings that differ by a factor of a trillion.
 const max_moves_per_try = 64
-
-// A hop goes on past at most this many multiples that placed points take up, as rule 5 says.
-const max_passed_per_hop = 64
 
 // What came of trying a position. If it was crowded, this has the id of a point that's in the way,
 // and the spacing at the position. It overflows if a stretched spacing would be infinite.
@@ -235,109 +235,6 @@ fn Growth.surround<E>(
         :outside | :overflows | :full => break
       }
     }
-  }
-}
-
-// Whether rounding to this step spoils enough tries that growth could stop. A step of four spacings
-// or more would spoil them all.
-fn needs_hops(step: F64, spacing: F64) -> Bool { 4.0 * step >= spacing }
-
-// A move along one axis, from a parent's rounded position. The sign is 1 or -1.
-data Hop { parent_id: Size, from: [F64], axis: Size, sign: F64 }
-
-// Whether a hop goes on past the point that's in its way. A new point will carry growth on by
-// itself, but a placed one may not be grown from, or may round to another row. Placed parents do
-// stop at each other, or each would cross all the rest.
-fn Hop.goes_past(self, id: Size, is_parent: [Bool]) -> Bool {
-  placed_count = is_parent.size
-  id < placed_count and (@parent_id >= placed_count or not is_parent[id])
-}
-
-// Carries growth to the next multiples that are clear of the parent, both ways on each axis whose
-// step needs that.
-fn Growth.hop_around<E>(
-  edit self,
-  parent_id: Size,
-  parent: Point,
-  is_inside: fn([F64]) -> Bool fails E,
-  spacing_at: fn([F64]) -> F64 fails E,
-  random: fn() -> F64 fails E,
-) fails Problem | E {
-  claim if succeeds and (old self).agrees_with(is_inside, spacing_at) {
-    @agrees_with(is_inside, spacing_at)
-  }
-
-  claim if fails Problem(problem) { (old @plan).has_cause_for(problem, spacing_at) }
-
-  if @plan.attempts == 0 or not @grid.steps.any(step => needs_hops(step, parent.spacing)) { return }
-  var from = @grid.inner.origin_of_moves(parent).position
-  @grid.round(edit from)
-
-  // A placed point may be clear of its own nearest multiples.
-  if from != parent.position { _ = @try_add(from, is_inside, spacing_at) }
-  for way in 0..2 * from.size {
-    hop = Hop { parent_id, from, axis: way / 2, sign: if way % 2 == 0 { -1.0 } else { 1.0 } }
-    if needs_hops(@grid.steps[hop.axis], parent.spacing) {
-      @hop(parent, hop, is_inside, spacing_at, random)
-    }
-  }
-}
-
-// Tries a hop until it adds a point, meets one that it stops at, or has used up its attempts.
-fn Growth.hop<E>(
-  edit self,
-  parent: Point,
-  hop: Hop,
-  is_inside: fn([F64]) -> Bool fails E,
-  spacing_at: fn([F64]) -> F64 fails E,
-  random: fn() -> F64 fails E,
-) fails Problem | E {
-  claim if succeeds and (old self).agrees_with(is_inside, spacing_at) {
-    @agrees_with(is_inside, spacing_at)
-  }
-
-  claim if fails Problem(problem) { (old @plan).has_cause_for(problem, spacing_at) }
-
-  (start, step) = (hop.from[hop.axis], @grid.steps[hop.axis])
-  least_distance = step * ((parent.spacing / step).floor() + 1.0)
-  var position = copy hop.from
-  position[hop.axis] = start + hop.sign * least_distance
-  @grid.round(edit position)
-  if not @bounds.spans(hop.axis, position[hop.axis]) { return }
-
-  // Tries and moves share a loop, since each level of loops multiplies the time of proved.stet.
-  var distance = least_distance, radius = 1.0, misses = 0, moves = 0, passed = 0
-  while misses < @plan.attempts {
-    // The first try strays a little, so that no row copies the last. The second goes straight, as a
-    // narrow passage may. The rest stray ever farther, in search of one that slants.
-    stray = match misses {
-      0 => parent.spacing / 2.0
-      else => 1.5 * F64(misses - 1) / F64(@plan.attempts) * step
-    }
-
-    draws.near(edit position, hop.from, stray, @grid.inner, () => check_random(random()))
-    position[hop.axis] = start + hop.sign * distance
-    @grid.round(edit position)
-    match @try_add(position, is_inside, spacing_at) {
-      :crowded(_, spacing) if is_too_close(@grid, parent, position, spacing) => {
-        // A try keeps one radius. Fresh ones would average out, too small for the worst slope.
-        if moves == 0 { radius = 1.0 + check_random(random()) }
-        distance = max(distance + step, spacing * radius)
-        moves += 1
-        if moves < max_moves_per_try { continue }
-      }
-      :crowded(id, _) if passed < max_passed_per_hop and hop.goes_past(id, @is_parent) => {
-        distance += step
-        passed += 1
-        continue
-      }
-      :outside => {}
-      :added(_) | :crowded(_, _) | :overflows | :full => return
-    }
-
-    distance = least_distance
-    moves = 0
-    misses += 1
   }
 }
 
