@@ -16,14 +16,15 @@ pub type Grid {
   pub readonly steps: List<F64>,
   // Whether any axis has a step. Growth tests this first, to keep its speed when none has.
   pub readonly has_steps: Bool,
-  bounds: Bounds,
+  // The plan's box.
+  pub readonly bounds: Bounds,
   // The box, drawn in to its outermost multiples. This is the room that growth really has.
   pub readonly inner: Bounds,
 }
   claim @has_steps == @steps.any(step => step != 0.0)
 
 pub fn Grid.new(steps: [F64], bounds: Bounds) -> Grid {
-  claim identical(result.steps, steps)
+  claim identical(result.steps, steps) and identical(result.bounds, bounds)
 
   var inner = copy bounds
   for axis, step in steps {

@@ -13,6 +13,7 @@ import ./draws
 import ./grid { Grid, is_on_steps }
 import ./index { Index, is_clear_of }
 import ./plan { Plan, Problem, check_random }
+import ./site
 import ./space { Bounds, Point, is_in_box }
 import ./stretch { Stretch }
 
@@ -34,7 +35,6 @@ pub type Growth {
   pub readonly limit: Size?,
   // Tries fall in a ring around their parent, which begins one spacing out and is this many wide.
   ring_width: F64,
-  bounds: Bounds,
   grid: Grid,
   pub readonly index: Index,
   // The ids of the points that haven't yet been grown from.
@@ -47,7 +47,7 @@ pub type Growth {
   claim @is_finite == every point in @index.points { point.spacing.is_finite() }
   claim @is_finite or @index.points.size == @plan.placed.size
   claim @plan.makes_sense()
-  claim identical(@bounds.low, @plan.low) and identical(@bounds.high, @plan.high)
+  claim identical(@grid.bounds.low, @plan.low) and identical(@grid.bounds.high, @plan.high)
   claim identical(@grid.steps, @plan.steps)
   claim every point in @index.points { point.position.size == @plan.low.size }
 
@@ -106,7 +106,7 @@ pub fn Growth.new<E>(
   for id in active { is_parent[id] = true }
   is_finite = index.points.all(point => point.spacing.is_finite())
   grid = Grid.new(plan.steps, bounds)
-  Growth { plan, stretch, limit, ring_width, bounds, grid, index, active, is_parent, is_finite }
+  Growth { plan, stretch, limit, ring_width, grid, index, active, is_parent, is_finite }
 }
 
 // Returns the ids of the placed points to grow from. It leaves out one that's well inside the
@@ -147,9 +147,8 @@ pub fn Growth.try_start<E>(
   claim if fails Problem(problem) { (old @plan).has_cause_for(problem, spacing_at) }
   claim if succeeds { Growth.try_add.calls.size == 1 }
 
-  var position = List.filled(@bounds.dimensions(), 0.0)
-  draws.anywhere(edit position, @bounds, () => check_random(random()))
-  @grid.round(edit position)
+  var position = List.filled(@grid.bounds.dimensions(), 0.0)
+  site.draw_start(edit position, @grid, random)
   _ = @try_add(position, is_inside, spacing_at)
 }
 
@@ -199,8 +198,8 @@ fn Growth.surround<E>(
   }
 
   origin = @grid.inner.origin_of_moves(parent)
-  var heading = List.filled(@bounds.dimensions(), 0.0)
-  var position = List.filled(@bounds.dimensions(), 0.0)
+  var heading = List.filled(@grid.bounds.dimensions(), 0.0)
+  var position = List.filled(@grid.bounds.dimensions(), 0.0)
   var blockers = Blockers.new(), misses = 0
   while misses < @plan.attempts and not @is_full() {
     invariant draws.direction.calls.size >= misses
@@ -277,11 +276,8 @@ pub fn Growth.try_add<E>(
   }
 
   if @is_full() { return :full }
-  if not (@bounds.contains(position) and @grid.contains(position) and is_inside(position)) {
-    return :outside
-  }
-
-  spacing = @stretch.apply(@plan.check_spacing(position, spacing_at(position)))
+  given = site.admit(position, @plan, @grid, is_inside, spacing_at) else return :outside
+  spacing = @stretch.apply(given)
   if not (@is_finite and spacing.is_finite()) { return :overflows }
   if find_too_close(@grid, @index, position, spacing) is some(other) {
     return :crowded(other, spacing)

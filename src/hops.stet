@@ -61,7 +61,7 @@ fn Growth.hop<E>(
 
   var position = copy hop.from, progress = Progress.new(hop)
   hop.land(edit position, hop.least_distance(), @grid)
-  if not @bounds.spans(hop.axis, position[hop.axis]) { return }
+  if not @grid.bounds.spans(hop.axis, position[hop.axis]) { return }
 
   // Tries and their moves share a loop, for the sake of proved.stet again.
   while progress.misses < @plan.attempts {

@@ -1,11 +1,11 @@
 // One scatter in the search for a scale. It stops at a limit on its new points, so it never costs
 // much more than the answer does.
 
-import ./draws
 import ./grid { Grid }
 import ./growth { Growth }
-import ./plan { Plan, Problem, check_random }
+import ./plan { Plan, Problem }
 import ./selection { densest_first }
+import ./site
 import ./space { Point }
 import ./stretch { Stretch }
 
@@ -25,16 +25,14 @@ pub fn Starts.find<E>(
 ) -> Starts fails Problem | E {
   claim if fails Problem(problem) { plan.has_cause_for(problem, spacing_at) }
 
-  bounds = plan.check()
-  grid = Grid.new(plan.steps, bounds)
+  grid = Grid.new(plan.steps, plan.check())
   var known = List<Point>(), untried = plan.start_attempts
-  var position = List.filled(bounds.dimensions(), 0.0)
+  var position = List.filled(grid.bounds.dimensions(), 0.0)
   while untried > 0 and known.size < max_kept_starts {
     untried -= 1
-    draws.anywhere(edit position, bounds, () => check_random(random()))
-    grid.round(edit position)
-    if bounds.contains(position) and grid.contains(position) and is_inside(position) {
-      known.push(Point { position, spacing: plan.check_spacing(position, spacing_at(position)) })
+    site.draw_start(edit position, grid, random)
+    if site.admit(position, plan, grid, is_inside, spacing_at) is some(spacing) {
+      known.push(Point { position, spacing })
     }
   }
 
