@@ -1,10 +1,9 @@
 import math
 import random
-import ./tests/helpers { cube, distance, expect_rules, fill, has_point_near }
-
-fn is_off_the_stripes(at: [F64]) -> Bool { math.sum(at).floor_mod(3.0) < 2.0 }
-
-fn wavy_spacing(at: [F64]) -> F64 { 1.0 + 2.0 * (at[0] * 0.7).sin().abs() }
+import ./tests/helpers {
+  Eighth, Stop, cube, expect_rules, extremes, fill, has_point_near, is_off_the_stripes,
+  wavy_spacing,
+}
 
 test "points stay in the region and keep their distance" (seed: u32) {
   var rng = random.new(seed)
@@ -20,8 +19,6 @@ test "points stay in the region and keep their distance" (seed: u32) {
   expect not points.is_empty()
   expect_rules(plan, points, is_off_the_stripes, wavy_spacing)
 }
-
-type Eighth = Int where 0 <= it < 8
 
 test "the rules hold on numbers that are far from random" (numbers: List<Eighth>, last: Eighth) {
   plan = Plan { ..cube(2, 6.0, 1.0, 3.0), start_attempts: 20 }
@@ -273,8 +270,6 @@ test "the caller's own failure stops the scatter" {
   ) fails OutOfNumbers {}
 }
 
-data Stop {}
-
 test "a failure of the region or the spacing function stops the scatter too" {
   plan = Plan { ..cube(2, 8.0), placed: each([], [[1.0, 1.0]], [[7.0, 7.0]]) }
   var rng = random.new(1)
@@ -292,11 +287,11 @@ test "a failure of the region or the spacing function stops the scatter too" {
   ) fails Stop {}
 }
 
-const extremes = [0.0, 5e-324, 1e-310, 1e-160, 1.0, 3.0, 1e16, 1e160, 8e307, F64.max_value()]
-
 test "the rules hold at the ends of the floats' range" {
-  side = extremes[each(0..extremes.size)]
-  spacing = extremes[each(1..extremes.size)]
+  // This test has no count to fit and no steps to land on, so it can take lengths in between too.
+  lengths = extremes[..] + [1e-310, 3.0, 1e16]
+  side = lengths[each(0..lengths.size)]
+  spacing = lengths[each(1..lengths.size)]
   placed: List<List<F64>> = [[-0.0, side], [F64.min_value(), F64.max_value()]]
   plan = Plan { ..cube(2, side, spacing, spacing), placed, start_attempts: 5 }
   var rng = random.new(1), drawn = 0

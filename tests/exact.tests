@@ -2,7 +2,10 @@
 
 import math
 import random
-import ./helpers { checked_exactly, cube, expect_rules, fill_exactly }
+import ./helpers {
+  Eighth, Stop, checked_exactly, cube, expect_rules, extremes, fill_exactly, is_off_the_stripes,
+  wavy_spacing,
+}
 import /poisson { Plan, Point, Problem, Scaled, scatter_exactly }
 
 test "100 points in a unit square are well apart, however small the spacing" {
@@ -92,8 +95,6 @@ test "a bad spacing is reported as it was given, and not stretched" {
   panic("the spacing was accepted")
 }
 
-data Stop {}
-
 test "a bad random number, or a failure of the caller's, stops the call early or late" {
   culprit = each(0..4)
   good_calls = each(0, 2100)
@@ -156,10 +157,6 @@ test "a region that's hard to hit is only missed if the region test never said y
   expect successes > 20
 }
 
-fn is_off_the_stripes(at: [F64]) -> Bool { math.sum(at).floor_mod(3.0) < 2.0 }
-
-fn wavy_spacing(at: [F64]) -> F64 { 1.0 + 2.0 * (at[0] * 0.7).sin().abs() }
-
 test "any plan gets its count by the rules, or is told that fewer were found" (seed: u32) {
   var rng = random.new(seed)
   high = List.filled_by(rng.between(1, 4), _ => [0.0, 0.5, 8.0, 40.0, 1e6][rng.below(5)])
@@ -177,8 +174,6 @@ test "any plan gets its count by the rules, or is told that fewer were found" (s
   }
 }
 
-type Eighth = Int where 0 <= it < 8
-
 test "it ends on numbers that are far from random" (numbers: List<Eighth>, last: Eighth) {
   plan = Plan { ..cube(2, 60.0, 1.0, 3.0), start_attempts: 20 }
   cycle = numbers + [last]
@@ -193,8 +188,6 @@ test "it ends on numbers that are far from random" (numbers: List<Eighth>, last:
   expect scaled.points.size == 20
   expect_rules(plan, scaled.points, is_off_the_stripes, at => scaled.scale * wavy_spacing(at))
 }
-
-const extremes = [0.0, 5e-324, 1e-160, 1.0, 1e160, 8e307, F64.max_value()]
 
 test "spacings stay finite at the ends of the floats' range" {
   side = extremes[each(0..extremes.size)]

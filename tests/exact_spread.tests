@@ -4,18 +4,29 @@ import random
 import ./helpers { checked_exactly, cube, distance, fill, fill_exactly }
 import /poisson { Plan, Point, Scaled, scatter, scatter_exactly }
 
-// The share of the region that's within two spacings of a point.
-fn covered_share(plan: Plan, points: [Point], is_inside: fn([F64]) -> Bool) -> F64 {
+// The share of the region that's within two spacings of a point. That's by the point's spacing, or
+// by the one at the spot itself if `own_spacing` gives that and it's larger.
+fn covered_share(
+  plan: Plan,
+  points: [Point],
+  is_inside: fn([F64]) -> Bool,
+  own_spacing: fn([F64]) -> F64 = no_spacing,
+) -> F64 {
   var rng = random.new(0), probes = 0, covered = 0
   while probes < 200 {
     at = plan.high.map(side => side * rng.float())
     if not is_inside(at) { continue }
     probes += 1
-    if points.any(point => distance(point.position, at) <= 2.0 * point.spacing) { covered += 1 }
+    own = own_spacing(at)
+    if points.any(point => distance(point.position, at) <= 2.0 * max(own, point.spacing)) {
+      covered += 1
+    }
   }
 
   F64(covered) / F64(probes)
 }
+
+fn no_spacing(_at: [F64]) -> F64 { 0.0 }
 
 // Checks rule 9 for twenty seeds, with ordinary scatters as the measure of the scale.
 fn expect_spread(plan: Plan, is_inside: fn([F64]) -> Bool, spacing_at: fn([F64]) -> F64) {
@@ -182,19 +193,11 @@ fn Land.plant(self, count: Size, seed: Int) -> Scaled {
   scatter_exactly(@plan, count, _ => true, at => @spacing_at(at), () => rng.float())
 }
 
-// Whether 95% of the land is within two spacings of a point, by the larger of its own and the
-// point's.
+// Open land that's within its own spacing of a grove's trees has no room for a point, however small
+// their spacings are, so it counts as covered. The tests without groves don't need that allowance,
+// and are stricter without it.
 fn Land.is_covered_by(self, scaled: Scaled) -> Bool {
-  var rng = random.new(0), bare = 0
-  for _ in 0..200 {
-    at = @plan.high.map(side => side * rng.float())
-    own = scaled.scale * @spacing_at(at)
-    if scaled.points.all(point => distance(point.position, at) > 2.0 * max(own, point.spacing)) {
-      bare += 1
-    }
-  }
-
-  bare <= 10
+  covered_share(@plan, scaled.points, _ => true, at => scaled.scale * @spacing_at(at)) >= 0.95
 }
 
 test "a grove doesn't leave the rest of the land bare" {

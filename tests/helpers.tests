@@ -1,3 +1,6 @@
+// What the tests in this folder and poisson.tests share.
+
+import math
 import random
 import /poisson { Plan, Point, Scaled, scatter, scatter_exactly }
 
@@ -5,6 +8,20 @@ pub fn cube(dimensions: Size, side: F64, min_spacing: F64 = 1.0, max_spacing: F6
   low = List.filled(dimensions, 0.0)
   Plan { low, high: List.filled(dimensions, side), min_spacing, max_spacing }
 }
+
+// A region with many edges, and a spacing that varies from 1 to 3.
+pub fn is_off_the_stripes(at: [F64]) -> Bool { math.sum(at).floor_mod(3.0) < 2.0 }
+
+pub fn wavy_spacing(at: [F64]) -> F64 { 1.0 + 2.0 * (at[0] * 0.7).sin().abs() }
+
+// Lengths from one end of the floats' range to the other. Only the first is 0.
+pub const extremes = [0.0, 5e-324, 1e-160, 1.0, 1e160, 8e307, F64.max_value()]
+
+// Divided by 8, these make numbers that are in range but far from random.
+pub type Eighth = Int where 0 <= it < 8
+
+// A failure of the caller's own.
+pub data Stop {}
 
 // Fills the whole box, at the plan's least spacing.
 pub fn fill(plan: Plan, seed: Int = 1) -> List<Point> {

@@ -1,8 +1,10 @@
 // Rules 12 and 13: new points are on the plan's steps, and the other rules still hold of them.
 
-import math
 import random
-import ./helpers { checked_exactly, cube, distance, expect_rules, fill, fill_exactly }
+import ./helpers {
+  checked_exactly, cube, distance, expect_rules, extremes, fill, fill_exactly, is_off_the_stripes,
+  wavy_spacing,
+}
 import /poisson { Plan, Point, Problem, Scaled, scatter }
 
 test "bad steps are refused by both calls, whatever the count" {
@@ -99,10 +101,6 @@ test "where a float can't hold every multiple, each still gets a point, to withi
   }
 }
 
-fn is_off_the_stripes(at: [F64]) -> Bool { math.sum(at).floor_mod(3.0) < 2.0 }
-
-fn wavy_spacing(at: [F64]) -> F64 { 1.0 + 2.0 * (at[0] * 0.7).sin().abs() }
-
 test "rounded points keep the box, the region and their distance, and placed ones stay put" (
   seed: u32,
 ) {
@@ -126,11 +124,9 @@ test "rounded points keep the box, the region and their distance, and placed one
   }
 }
 
-const extremes = [5e-324, 1e-160, 1.0, 1e160, 8e307, F64.max_value()]
-
 test "steps work at the ends of the floats' range" {
-  side = extremes[each(0..extremes.size)]
-  step = extremes[each(0..extremes.size)]
+  side = extremes[each(1..extremes.size)]
+  step = extremes[each(1..extremes.size)]
   spacing = max(side / 4.0, 5e-324)
   plan = Plan {
     ..cube(2, side, spacing, spacing),
