@@ -1,4 +1,5 @@
-import math
+// What `scatter` returns and when it fails, with rules 1 to 4. The other rules are in tests/.
+
 import random
 import ./tests/helpers {
   Eighth, Stop, cube, expect_rules, extremes, fill, has_point_near, is_off_the_stripes,
@@ -37,30 +38,6 @@ test "the same numbers give the same scatter, and others give another" {
   expect fill(plan, 5) == fill(plan, 5) and fill(plan, 5) != fill(plan, 6)
 }
 
-test "growth from one start fills a square, and leaves no large gap" {
-  points = fill(Plan { ..cube(2, 20.0), start_attempts: 1 }, each(1..=3))
-  expect 250 <= points.size <= 310
-  for x in 0..=20 {
-    for y in 0..=20 { expect has_point_near(points, [F64(x), F64(y)], 1.5) }
-  }
-}
-
-test "neighbours lie in every direction alike" {
-  points = fill(cube(2, 40.0))
-  var sectors = [0.0; 6]
-  for i, point in points {
-    for other in points[..i] {
-      (x, y) = (point.position[0] - other.position[0], point.position[1] - other.position[1])
-      if x * x + y * y < 2.25 {
-        sectors[(y.atan2(x) / math.pi * 6.0).round().to_int_clamped().floor_mod(6)] += 1.0
-      }
-    }
-  }
-
-  mean = math.sum(sectors) / 6.0
-  expect mean > 300.0 and sectors.all(count => (count / mean - 1.0).abs() < 0.15)
-}
-
 test "the region is only asked about the box, and the spacing about the region" {
   var rng = random.new(1)
   _ = scatter(
@@ -75,52 +52,6 @@ test "the region is only asked about the box, and the spacing about the region" 
     },
     () => rng.float(),
   )
-}
-
-test "growth crosses from a dense area to a sparse one, at a jump or up a steep slope" {
-  var rng = random.new(each(1..=3))
-  slope = each(0.8, 1000.0)
-  plan = Plan {
-    ..cube(2, 120.0, 1.0, 12.0),
-    high: [120.0, 30.0],
-    placed: [[1.0, 1.0]],
-    start_attempts: 0,
-  }
-
-  points = scatter(
-    plan,
-    _ => true,
-    at => (1.0 + (at[0] - 3.0) * slope).clamp(1.0, 12.0),
-    () => rng.float(),
-  )
-  expect has_point_near(points, [120.0, 15.0], 18.0)
-}
-
-test "growth gets out of a funnel, where the spacing rises faster than the distance" {
-  var rng = random.new(each(1..=3))
-  plan = Plan {
-    ..cube(2, 4000.0, 1.0, 1000.0),
-    low: [-4000.0, -4000.0],
-    placed: [[0.0, 0.0]],
-    start_attempts: 0,
-  }
-
-  points =
-    scatter(plan, _ => true, at => (1.1 * at[0].hypot(at[1])).clamp(1.0, 1000.0), () => rng.float())
-
-  expect points.size > 30
-}
-
-test "growth runs the length of a thin or flat box" {
-  plan = Plan { ..cube(3, 100.0), high: [100.0, each(0.0, 0.001, 0.3), 0.0], start_attempts: 1 }
-  points = fill(plan, each(1..=3))
-  for x in 0..=100 { expect has_point_near(points, [F64(x), 0.0, 0.0], 1.5) }
-  expect_rules(plan, points, _ => true, _ => 1.0)
-}
-
-test "growth gets out of a corner in many dimensions" {
-  plan = Plan { ..cube(12, 1.0), placed: [List.filled(12, 0.0)], start_attempts: 0 }
-  expect fill(plan).size > 50
 }
 
 test "random starts find both of two islands" {

@@ -1,4 +1,4 @@
-// What `scatter_exactly` returns, and when it fails.
+// Rules 7 and 8: what `scatter_exactly` returns, and when it fails.
 
 import math
 import random

@@ -88,3 +88,20 @@ pub fn checked_exactly(
 pub fn fill_exactly(plan: Plan, count: Size, seed: Int = 1) -> Scaled {
   checked_exactly(plan, count, seed, _ => true, _ => plan.min_spacing)
 }
+
+// In order, so that scatters can be compared as sets.
+pub fn new_positions(plan: Plan, points: [Point]) -> List<List<F64>> {
+  points[plan.placed.size..].map(point => point.position).sorted()
+}
+
+// Lengths are drawn as whole twentieths of a step, so the right answer takes no floats. A step is
+// one of these numbers of thousandths.
+pub const units = [10, 100, 200, 250, 300, 700, 1000, 2500, 5000]
+
+// The float that a caller would get by typing the length.
+pub fn in_units(twentieths: Int, unit: Int) -> F64 { F64(twentieths * unit) / 20_000.0 }
+
+// The new positions, counted in steps of the first axis.
+pub fn whole_steps(plan: Plan, points: [Point]) -> List<List<F64>> {
+  new_positions(plan, points).map(at => at.map(x => (x / plan.steps[0]).round()))
+}

@@ -2,7 +2,7 @@
 
 import math
 import random
-import ./helpers { cube, distance, fill, has_point_near }
+import ./helpers { cube, distance, expect_rules, fill, has_point_near, new_positions }
 import /poisson { Plan, scatter }
 
 // README.md promises that growth follows a passage that's this many spacings wide.
@@ -14,6 +14,76 @@ fn longest_gap(places: [F64], length: F64) -> F64 {
   var longest = 0.0
   for i in 1..ends.size { longest = max(longest, ends[i] - ends[i - 1]) }
   longest
+}
+
+test "growth from one start fills a square, and leaves no large gap" {
+  points = fill(Plan { ..cube(2, 20.0), start_attempts: 1 }, each(1..=3))
+  expect 250 <= points.size <= 310
+  for x in 0..=20 {
+    for y in 0..=20 { expect has_point_near(points, [F64(x), F64(y)], 1.5) }
+  }
+}
+
+test "neighbours lie in every direction alike" {
+  points = fill(cube(2, 40.0))
+  var sectors = [0.0; 6]
+  for i, point in points {
+    for other in points[..i] {
+      (x, y) = (point.position[0] - other.position[0], point.position[1] - other.position[1])
+      if x * x + y * y < 2.25 {
+        sectors[(y.atan2(x) / math.pi * 6.0).round().to_int_clamped().floor_mod(6)] += 1.0
+      }
+    }
+  }
+
+  mean = math.sum(sectors) / 6.0
+  expect mean > 300.0 and sectors.all(count => (count / mean - 1.0).abs() < 0.15)
+}
+
+test "growth crosses from a dense area to a sparse one, at a jump or up a steep slope" {
+  var rng = random.new(each(1..=3))
+  slope = each(0.8, 1000.0)
+  plan = Plan {
+    ..cube(2, 120.0, 1.0, 12.0),
+    high: [120.0, 30.0],
+    placed: [[1.0, 1.0]],
+    start_attempts: 0,
+  }
+
+  points = scatter(
+    plan,
+    _ => true,
+    at => (1.0 + (at[0] - 3.0) * slope).clamp(1.0, 12.0),
+    () => rng.float(),
+  )
+  expect has_point_near(points, [120.0, 15.0], 18.0)
+}
+
+test "growth gets out of a funnel, where the spacing rises faster than the distance" {
+  var rng = random.new(each(1..=3))
+  plan = Plan {
+    ..cube(2, 4000.0, 1.0, 1000.0),
+    low: [-4000.0, -4000.0],
+    placed: [[0.0, 0.0]],
+    start_attempts: 0,
+  }
+
+  points =
+    scatter(plan, _ => true, at => (1.1 * at[0].hypot(at[1])).clamp(1.0, 1000.0), () => rng.float())
+
+  expect points.size > 30
+}
+
+test "growth runs the length of a thin or flat box" {
+  plan = Plan { ..cube(3, 100.0), high: [100.0, each(0.0, 0.001, 0.3), 0.0], start_attempts: 1 }
+  points = fill(plan, each(1..=3))
+  for x in 0..=100 { expect has_point_near(points, [F64(x), 0.0, 0.0], 1.5) }
+  expect_rules(plan, points, _ => true, _ => 1.0)
+}
+
+test "growth gets out of a corner in many dimensions" {
+  plan = Plan { ..cube(12, 1.0), placed: [List.filled(12, 0.0)], start_attempts: 0 }
+  expect fill(plan).size > 50
 }
 
 // With several thin axes, most moves once left the box, and growth died out along the way.
@@ -290,4 +360,69 @@ test "growth climbs from spacings below the step to far larger ones" (seed: u32)
 test "hops climb the slowest slope, up to a trillion steps" {
   var rng = random.new(each(1..=10))
   expect_climb_on_tiles(each(1..=3), each(1.0, 1.1), 1e12, edit rng)
+}
+
+test "two placed settings that are close together don't stop growth, in either order" {
+  placed: List<List<F64>> = each([[200.0], [201.0]], [[201.0], [200.0]])
+  plan = Plan { ..cube(1, 250.0, 4.5, 4.5), low: [150.0], steps: [5.0], placed, start_attempts: 0 }
+  expect new_positions(plan, fill(plan, each(1..=100))).map(at => at[0])
+    == List.filled_by(21, i => 150.0 + 5.0 * F64(i)).filter(x => x != 200.0 and x != 205.0)
+}
+
+test "two placed points in a corner don't stop growth, in either order" {
+  placed: List<List<F64>> = each([[0.0, 0.0], [0.15, 0.15]], [[0.15, 0.15], [0.0, 0.0]])
+  plan = Plan { ..cube(2, 100.0, 0.9, 0.9), steps: [1.0, 1.0], placed, start_attempts: 0 }
+  positions = new_positions(plan, fill(plan, each(1..=5)))
+  expect positions.size == 10_198 and positions.all(at => at[0] + at[1] > 1.0)
+}
+
+// Up to six points in a huddle, anywhere in the box.
+fn huddle(plan: Plan, edit rng: random.Rng) -> List<List<F64>> {
+  middle = plan.high.map(side => [0.0, side, (side * rng.float()).round()][rng.below(3)])
+  spread = plan.min_spacing * [0.1, 0.25, 0.5, 1.0][rng.below(4)]
+  List.filled_by(rng.between(1, 6), _ => {
+    List.filled_by(middle.size, axis => {
+      (middle[axis] + spread * rng.normal()).clamp(0.0, plan.high[axis])
+    })
+  })
+}
+
+test "growth from any huddle of placed points reaches every tile that they leave free" (seed: u32) {
+  var rng = random.new(seed)
+  (dimensions, side) = [(1, 20), (2, 6), (3, 4)][rng.below(3)]
+  spacing = [0.5, 0.8, 0.9, 0.99][rng.below(4)]
+  var plan = Plan {
+    ..cube(dimensions, F64(side - 1), spacing, spacing),
+    steps: List.filled(dimensions, 1.0),
+    start_attempts: 0,
+  }
+
+  for _ in 0..10 {
+    plan.placed = huddle(plan, edit rng)
+    var free = 0
+    for tile in 0..side.pow(dimensions) {
+      at = List.filled_by(dimensions, axis => F64(tile / side.pow(axis) % side))
+      if plan.placed.all(position => distance(position, at) > spacing) { free += 1 }
+    }
+
+    expect fill(plan, seed).size == plan.placed.size + free
+  }
+}
+
+test "growth from any huddle of placed points reaches both ends of a strip with steps" (seed: u32) {
+  var rng = random.new(seed)
+  spacing = [0.9, 1.0, 1.9, 2.0, 3.9, 4.1, 9.0][rng.below(7)]
+  across = List.filled_by(rng.below(3), _ => [0.0, 0.5, 1.0, 3.0][rng.below(4)])
+  var plan = Plan {
+    ..cube(1 + across.size, 0.0, spacing, spacing),
+    high: [(20.0 * spacing).round()] + across,
+    steps: [1.0] + across.map(_ => F64(rng.below(2))),
+    start_attempts: 0,
+  }
+
+  for _ in 0..10 {
+    plan.placed = huddle(plan, edit rng)
+    along = fill(plan, seed).map(point => point.position[0])
+    expect along.any(x => x < 3.0 * spacing) and along.any(x => x > plan.high[0] - 3.0 * spacing)
+  }
 }

@@ -1,9 +1,10 @@
-// Rules 12 and 13: new points are on the plan's steps, and the other rules still hold of them.
+// Rules 12 to 14: new points are on the plan's steps, steps of 0 change nothing, and every multiple
+// can get a point. How growth spreads on steps is in spread.tests, and ties are in ties.tests.
 
 import random
 import ./helpers {
-  checked_exactly, cube, distance, expect_rules, extremes, fill, fill_exactly, is_off_the_stripes,
-  wavy_spacing,
+  checked_exactly, cube, expect_rules, extremes, fill, fill_exactly, in_units, is_off_the_stripes,
+  new_positions, units, wavy_spacing, whole_steps,
 }
 import /poisson { Plan, Point, Problem, Scaled, scatter }
 
@@ -140,10 +141,6 @@ test "steps work at the ends of the floats' range" {
   _ = fill_exactly(plan, points.size.ceil_div(2))
 }
 
-fn new_positions(plan: Plan, points: [Point]) -> List<List<F64>> {
-  points[plan.placed.size..].map(point => point.position).sorted()
-}
-
 test "a map whose faces are halfway between tiles gets every tile" {
   plan = Plan { ..cube(2, 9.5, 0.5, 0.5), low: [-0.5, -0.5], steps: [1.0, 1.0] }
   tiles: List<List<F64>> = List.filled_by(100, i => [F64(i / 10), F64(i % 10)])
@@ -166,17 +163,6 @@ test "a line whose ends are halfway between multiples gets every multiple" {
   for i, at in positions { expect at[0].is_near(first + F64(i) * step, 1e-15) }
 }
 
-// Lengths are drawn as whole twentieths of a step, so the right answer takes no floats. A step is
-// one of these numbers of thousandths.
-const units = [10, 100, 200, 250, 300, 700, 1000, 2500, 5000]
-
-// The float that a caller would get by typing the length.
-fn in_units(twentieths: Int, unit: Int) -> F64 { F64(twentieths * unit) / 20_000.0 }
-
-fn whole_steps(plan: Plan, points: [Point]) -> List<List<F64>> {
-  new_positions(plan, points).map(at => at.map(x => (x / plan.steps[0]).round()))
-}
-
 test "every multiple in a box gets a point, wherever the faces are" (seed: u32) {
   var rng = random.new(seed)
   unit = units[rng.below(units.size)]
@@ -193,162 +179,5 @@ test "every multiple in a box gets a point, wherever the faces are" (seed: u32) 
     first = -(-low).floor_div(20)
     all: List<List<F64>> = List.filled_by(high.floor_div(20) + 1 - first, i => [F64(first + i)])
     expect whole_steps(plan, fill(plan, seed)) == all
-  }
-}
-
-// Whether any two points are this many steps apart, in either order of the axes.
-fn has_pair(plan: Plan, points: [Point], along: Int, across: Int) -> Bool {
-  tiles =
-    Set.of(whole_steps(plan, points).map(at => (at[0].to_int_clamped(), at[1].to_int_clamped())))
-  tiles.any(((x, y)) => {
-    [(along, across), (along, -across), (across, along), (across, -along)].any(((right, up)) => {
-      tiles.has((x + right, y + up))
-    })
-  })
-}
-
-test "on tenths, points that are just a spacing apart are turned down, even far from zero" {
-  low = each(0.0, 1000.0)
-  seed = each(1..=5)
-  spacing = each(0.1, 0.5, 0.099)
-  plan = Plan { ..cube(2, low + 10.0, spacing, spacing), low: [low, low], steps: [0.1, 0.1] }
-  points = fill(plan, seed)
-  if spacing == 0.1 { expect not has_pair(plan, points, 1, 0) }
-  if spacing == 0.5 {
-    expect not has_pair(plan, points, 5, 0) and not has_pair(plan, points, 3, 4)
-  }
-
-  if spacing == 0.099 { expect points.size == 10_201 }
-}
-
-// A point as the caller counts it, in twentieths of a step.
-data Counted { at: List<Int>, spacing: Int }
-
-fn Counted.is_clear_of(self, other: Counted) -> Bool {
-  var sum = 0
-  for axis, x in @at { sum += (x - other.at[axis]).pow(2) }
-  sum > max(@spacing, other.spacing).pow(2)
-}
-
-test "in any unit, a position is turned down just if it's a spacing or less from a point" (
-  seed: u32,
-) {
-  var rng = random.new(seed)
-  unit = units[rng.below(units.size)]
-  (dimensions, side) = [(1, 40), (2, 8), (3, 4)][rng.below(3)]
-  corner = List.filled_by(dimensions, _ => 20 * rng.between(-9, 9) * 10.pow(rng.below(11)))
-  spacings = List.filled_by(2, _ => [10, 14, 19, 20, 20, 40, 60, 100][rng.below(8)])
-  plan = Plan {
-    low: corner.map(x => in_units(x - 10, unit)),
-    high: corner.map(x => in_units(x + 20 * side - 10, unit)),
-    min_spacing: 1e-3,
-    max_spacing: 1e3,
-    placed: List.filled_by(rng.below(3), _ => {
-      corner.map(x => in_units(x + 20 * rng.below(side) + [0, 0, 6, 10][rng.below(4)], unit))
-    }),
-    steps: corner.map(_ => in_units(20, unit)),
-    start_attempts: 2000,
-  }
-
-  points = scatter(
-    plan,
-    _ => true,
-    at => in_units(counted(at, unit, spacings).spacing, unit),
-    () => rng.float(),
-  ).map(point => counted(point.position, unit, spacings))
-
-  for i in plan.placed.size..points.size {
-    expect points[..i].all(other => points[i].is_clear_of(other))
-  }
-
-  // So many starts try every position, so each one has a point or a reason to have none.
-  for tile in 0..side.pow(dimensions) {
-    at = List.filled_by(dimensions, axis => corner[axis] + 20 * (tile / side.pow(axis) % side))
-    candidate = counted(at.map(x => in_units(x, unit)), unit, spacings)
-    expect points.any(point => not point.is_clear_of(candidate))
-  }
-}
-
-// The spacings take turns, in stripes that are three steps wide.
-fn counted(position: [F64], unit: Int, spacings: [Int]) -> Counted {
-  at = position.map(x => (x * 20_000.0 / F64(unit)).round().to_int_clamped())
-  Counted { at, spacing: spacings[at[0].floor_div(60).floor_mod(spacings.size)] }
-}
-
-// 3 * 0.1 is just over 0.3.
-test "three tenths are within a spacing of 0.3, from zero or anywhere else" {
-  low = each(0.0, -0.3, 40_000.0)
-  plan = Plan { ..cube(1, low + 0.35, 0.3, 0.3), low: [low], steps: [0.1] }
-  expect fill(plan, each(1..=20)).size == 1
-}
-
-test "far from zero, neighbouring multiples are still clear of a smaller spacing" {
-  (low, step) = each((1e15, 1.0), (1e12, 0.1))
-  plan = Plan { ..cube(1, low + 20.0 * step, 0.99 * step, step), low: [low], steps: [step] }
-  expect fill(plan).size == 21
-}
-
-test "two placed settings that are close together don't stop growth, in either order" {
-  placed: List<List<F64>> = each([[200.0], [201.0]], [[201.0], [200.0]])
-  plan = Plan { ..cube(1, 250.0, 4.5, 4.5), low: [150.0], steps: [5.0], placed, start_attempts: 0 }
-  expect new_positions(plan, fill(plan, each(1..=100))).map(at => at[0])
-    == List.filled_by(21, i => 150.0 + 5.0 * F64(i)).filter(x => x != 200.0 and x != 205.0)
-}
-
-test "two placed points in a corner don't stop growth, in either order" {
-  placed: List<List<F64>> = each([[0.0, 0.0], [0.15, 0.15]], [[0.15, 0.15], [0.0, 0.0]])
-  plan = Plan { ..cube(2, 100.0, 0.9, 0.9), steps: [1.0, 1.0], placed, start_attempts: 0 }
-  positions = new_positions(plan, fill(plan, each(1..=5)))
-  expect positions.size == 10_198 and positions.all(at => at[0] + at[1] > 1.0)
-}
-
-// Up to six points in a huddle, anywhere in the box.
-fn huddle(plan: Plan, edit rng: random.Rng) -> List<List<F64>> {
-  middle = plan.high.map(side => [0.0, side, (side * rng.float()).round()][rng.below(3)])
-  spread = plan.min_spacing * [0.1, 0.25, 0.5, 1.0][rng.below(4)]
-  List.filled_by(rng.between(1, 6), _ => {
-    List.filled_by(middle.size, axis => {
-      (middle[axis] + spread * rng.normal()).clamp(0.0, plan.high[axis])
-    })
-  })
-}
-
-test "growth from any huddle of placed points reaches every tile that they leave free" (seed: u32) {
-  var rng = random.new(seed)
-  (dimensions, side) = [(1, 20), (2, 6), (3, 4)][rng.below(3)]
-  spacing = [0.5, 0.8, 0.9, 0.99][rng.below(4)]
-  var plan = Plan {
-    ..cube(dimensions, F64(side - 1), spacing, spacing),
-    steps: List.filled(dimensions, 1.0),
-    start_attempts: 0,
-  }
-
-  for _ in 0..10 {
-    plan.placed = huddle(plan, edit rng)
-    var free = 0
-    for tile in 0..side.pow(dimensions) {
-      at = List.filled_by(dimensions, axis => F64(tile / side.pow(axis) % side))
-      if plan.placed.all(position => distance(position, at) > spacing) { free += 1 }
-    }
-
-    expect fill(plan, seed).size == plan.placed.size + free
-  }
-}
-
-test "growth from any huddle of placed points reaches both ends of a strip with steps" (seed: u32) {
-  var rng = random.new(seed)
-  spacing = [0.9, 1.0, 1.9, 2.0, 3.9, 4.1, 9.0][rng.below(7)]
-  across = List.filled_by(rng.below(3), _ => [0.0, 0.5, 1.0, 3.0][rng.below(4)])
-  var plan = Plan {
-    ..cube(1 + across.size, 0.0, spacing, spacing),
-    high: [(20.0 * spacing).round()] + across,
-    steps: [1.0] + across.map(_ => F64(rng.below(2))),
-    start_attempts: 0,
-  }
-
-  for _ in 0..10 {
-    plan.placed = huddle(plan, edit rng)
-    along = fill(plan, seed).map(point => point.position[0])
-    expect along.any(x => x < 3.0 * spacing) and along.any(x => x > plan.high[0] - 3.0 * spacing)
   }
 }
