@@ -3,9 +3,9 @@
 
 import poisson { Plan }
 import random
+import ./timing { Timed, is_linear, time }
 
-// Returns how many points there are, and the seconds that each took.
-fn plant(clearing: F64) -> (Size, F64) {
+fn plant(clearing: F64) -> Timed {
   var rng = random.new(1)
   building: List<F64> = [0.0, 0.0]
   plan = Plan {
@@ -16,23 +16,16 @@ fn plant(clearing: F64) -> (Size, F64) {
     placed: [building],
   }
 
-  start = Clock.monotonic()
-  points = poisson.scatter(
-    plan,
-    _ => true,
-    at => if building == at { clearing } else { 1.0 },
-    () => rng.float(),
-  )
-
-  (points.size, (Clock.monotonic() - start).float_seconds() / F64(points.size))
+  time(() => {
+    poisson.scatter(
+      plan,
+      _ => true,
+      at => if building == at { clearing } else { 1.0 },
+      () => rng.float(),
+    )
+  })
 }
 
 fn main() -> u8 {
-  (small_count, small_seconds) = plant(25.0)
-  (count, seconds) = plant(250.0)
-  slowdown = seconds / small_seconds
-  Console.print("{count} points, each {slowdown.to_fixed(1)} times as slow")
-
-  // The limit leaves room for a busy machine.
-  if count > 70 * small_count and slowdown < 6.0 { 0 } else { 1 }
+  if is_linear("a clearing", plant(25.0), plant(250.0)) { 0 } else { 1 }
 }

@@ -2,6 +2,7 @@
 
 import poisson { Plan }
 import random
+import ./timing { time }
 
 const tiny = 1e-9
 
@@ -17,13 +18,15 @@ fn is_quick(name: Str, high: [F64], count: Size, ordinary_spacing: F64, steps: [
   // Taking turns shares a busy machine's delays between the two.
   var rng = random.new(1), exact_seconds = 0.0, ordinary_seconds = 0.0
   for _ in 0..3 {
-    start = Clock.monotonic()
-    scaled = poisson.scatter_exactly(plan, count, _ => true, _ => tiny, () => rng.float())
-    middle = Clock.monotonic()
-    _ = poisson.scatter(plan, _ => true, _ => ordinary_spacing, () => rng.float())
-    exact_seconds += (middle - start).float_seconds()
-    ordinary_seconds += (Clock.monotonic() - middle).float_seconds()
-    if scaled.points.size != count { panic("{name} has {scaled.points.size} points") }
+    exact = time(() => {
+      poisson.scatter_exactly(plan, count, _ => true, _ => tiny, () => rng.float()).points
+    })
+
+    ordinary =
+      time(() => poisson.scatter(plan, _ => true, _ => ordinary_spacing, () => rng.float()))
+    exact_seconds += exact.seconds
+    ordinary_seconds += ordinary.seconds
+    if exact.points.size != count { panic("{name} has {exact.points.size} points") }
   }
 
   slowdown = exact_seconds / ordinary_seconds

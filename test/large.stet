@@ -3,19 +3,16 @@
 
 import poisson { Plan, Point }
 import random
+import ./timing { Timed, is_linear, time }
 
 fn spacing_at(at: [F64]) -> F64 {
   if at[0].floor_mod(40.0) < 30.0 { 1.0 } else { 2.0 }
 }
 
-// Returns the points, and the seconds that each took.
-fn fill(side: F64) -> (List<Point>, F64) {
+fn fill(side: F64) -> Timed {
   var rng = random.new(1)
   plan = Plan { low: [0.0, 0.0], high: [side, side], min_spacing: 1.0, max_spacing: 2.0 }
-  start = Clock.monotonic()
-  points = poisson.scatter(plan, _ => true, spacing_at, () => rng.float())
-  seconds_each = (Clock.monotonic() - start).float_seconds() / F64(points.size)
-  (points, seconds_each)
+  time(() => poisson.scatter(plan, _ => true, spacing_at, () => rng.float()))
 }
 
 // Compares each point with those in the nine squares around it, which are the largest spacing wide.
@@ -39,14 +36,12 @@ fn count_crowded(points: [Point]) -> Int {
 }
 
 fn main() -> u8 {
-  (_, small_seconds) = fill(144.0)
-  (points, large_seconds) = fill(1440.0)
-  crowded = count_crowded(points)
-  slowdown = large_seconds / small_seconds
-  Console.print(
-    "{points.size} points, {crowded} crowded, each {slowdown.to_fixed(1)} times as slow"
-  )
-
-  // Quadratic time would be 100 times as slow. The limit leaves room for a busy machine.
-  if points.size > 1_000_000 and crowded == 0 and slowdown < 6.0 { 0 } else { 1 }
+  (small, large) = (fill(144.0), fill(1440.0))
+  crowded = count_crowded(large.points)
+  Console.print("{crowded} pairs are crowded")
+  if is_linear("a square", small, large) and large.points.size > 1_000_000 and crowded == 0 {
+    0
+  } else {
+    1
+  }
 }

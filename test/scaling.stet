@@ -3,33 +3,26 @@
 
 import poisson { Plan }
 import random
+import ./timing { Timed, is_linear, time }
 
-// Returns how many points the box holds, and the seconds that each took.
-fn fill(high: [F64], max_spacing: F64) -> (Size, F64) {
+fn fill(high: [F64], max_spacing: F64) -> Timed {
   var rng = random.new(1)
   plan = Plan { low: List.filled(high.size, 0.0), high, min_spacing: 1.0, max_spacing }
-  start = Clock.monotonic()
-  points = poisson.scatter(
-    plan,
-    _ => true,
-    at => (at[0] / 40.0).clamp(1.0, max_spacing),
-    () => rng.float(),
-  )
-
-  (points.size, (Clock.monotonic() - start).float_seconds() / F64(points.size))
+  time(() => {
+    poisson.scatter(
+      plan,
+      _ => true,
+      at => (at[0] / 40.0).clamp(1.0, max_spacing),
+      () => rng.float(),
+    )
+  })
 }
 
 // The box grows along its last axis, so that its faces are the same share of it.
-fn is_linear(name: Str, high: [F64], max_spacing: F64 = 1.0) -> Bool {
+fn is_linear_in_length(name: Str, high: [F64], max_spacing: F64 = 1.0) -> Bool {
   var longer = copy high
   longer[high.size - 1] *= 100.0
-  (small_count, small_seconds) = fill(high, max_spacing)
-  (count, seconds) = fill(longer, max_spacing)
-  slowdown = seconds / small_seconds
-  Console.print("{name}: {count} points, each {slowdown.to_fixed(1)} times as slow")
-
-  // Quadratic time would be 100 times as slow. The limit leaves room for a busy machine.
-  count > 70 * small_count and slowdown < 6.0
+  is_linear(name, fill(high, max_spacing), fill(longer, max_spacing))
 }
 
 // A box of 12 dimensions that's twice as long has twice the points, in about twice the time.
@@ -41,9 +34,9 @@ fn doubles_in_12_dimensions() -> Bool {
   var short_seconds = F64.infinity(), long_seconds = F64.infinity(), growth = 0.0
   for _ in 0..5 {
     (short, long) = (fill(short_box, 1.0), fill(long_box, 1.0))
-    growth = F64(long.0) / F64(short.0)
-    short_seconds = min(short_seconds, short.1)
-    long_seconds = min(long_seconds, long.1)
+    growth = F64(long.points.size) / F64(short.points.size)
+    short_seconds = min(short_seconds, short.seconds_each())
+    long_seconds = min(long_seconds, long.seconds_each())
   }
 
   slowdown = long_seconds / short_seconds
@@ -56,11 +49,11 @@ fn doubles_in_12_dimensions() -> Bool {
 
 fn main() -> u8 {
   results = [
-    is_linear("3 dimensions", [8.0, 8.0, 50.0]),
-    is_linear("5 dimensions", [2.0, 2.0, 2.0, 2.0, 60.0]),
-    is_linear("12 dimensions", List.filled(11, 1.0) + [10.0]),
+    is_linear_in_length("3 dimensions", [8.0, 8.0, 50.0]),
+    is_linear_in_length("5 dimensions", [2.0, 2.0, 2.0, 2.0, 60.0]),
+    is_linear_in_length("12 dimensions", List.filled(11, 1.0) + [10.0]),
     doubles_in_12_dimensions(),
-    is_linear("spacings from 1 to 100", [4000.0, 50.0], 100.0),
+    is_linear_in_length("spacings from 1 to 100", [4000.0, 50.0], 100.0),
   ]
 
   if results.has(false) { 1 } else { 0 }
