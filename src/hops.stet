@@ -88,7 +88,8 @@ fn Growth.hop<E>(
 // itself, but a placed one may not be grown from, or may round to another row. Placed parents do
 // stop at each other, or each would cross all the rest.
 //
-// This takes fields and not the Growth, whose claims would then be too much for proved.stet.
+// This takes fields, since proved.stet proves all of a Growth's claims again wherever one is
+// passed.
 fn goes_past(id: Size, parent_id: Size, placed_count: Size, is_parent: [Bool]) -> Bool {
   id < placed_count and (parent_id >= placed_count or not is_parent[id])
 }

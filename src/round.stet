@@ -65,15 +65,18 @@ pub fn Round.run<E>(
 
   var growth = Growth.new(plan, spacing_at, @limit, @stretch, @ring_width)
   for point in @base { _ = growth.try_add(point.position, is_inside, spacing_at) }
-  for point in @starts.known {
-    _ = growth.try_add(point.position, is_inside, spacing_at)
-    growth.spread(is_inside, spacing_at, random)
-  }
 
-  growth.spread(is_inside, spacing_at, random)
-  for _ in 0..@starts.random {
+  // The known starts have a turn each. Then comes a turn with no start, which grows from the placed
+  // points and the base if none did, and then the random starts. These share a loop because the
+  // proofs in proved.stet read all of growth again for each call of `spread`, and fail with three.
+  for turn in 0..@starts.known.size + 1 + @starts.random {
     if growth.is_full() { break }
-    growth.try_start(is_inside, spacing_at, random)
+    if turn < @starts.known.size {
+      _ = growth.try_add(@starts.known[turn].position, is_inside, spacing_at)
+    } else if turn > @starts.known.size {
+      growth.try_start(is_inside, spacing_at, random)
+    }
+
     growth.spread(is_inside, spacing_at, random)
   }
 
