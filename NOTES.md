@@ -18,9 +18,9 @@ Rules 1 to 4 hold for `scatter_exactly` too, and so do these:
 
 7. I get exactly the number of new points that I asked for, or a failure that says why not. It only says that too few fit after trying scale 1.
 8. Each returned spacing is finite, and is one finite scale of at least 1 times my own. Rule 2 is by those stretched spacings, and the plan's limits are on my own.
-9. The points spread over my whole region, however small a spacing I give. The scale is at least nine tenths of that at which ordinary scatters average my count, and 95% of the region is within two stretched spacings of a point. Both are very likely, and never certain. They're for 50 points or more, where rule 5 would fill the region at the stretched spacings. They hold with dense patches and with steps too. With steps, the 95% is of the positions that are on them.
+9. The points spread over my whole region, however small a spacing I give. The scale is at least nine tenths of that at which ordinary scatters average my count, and 95% of the region is within two stretched spacings of a point. Both are very likely, and never certain. They're for 50 points or more, where rule 5 would fill the region at the stretched spacings. They hold with dense patches and with steps too. With steps, the 95% is of the positions that are on them. A placed point's stretched clearing counts as covered.
 10. Once the call has found a position in my region, bad luck with later random starts doesn't make it fail, or bunch the points.
-11. Time and memory follow the points returned, however tiny the spacing, or however far the count exceeds what fits. A large scatter takes at most about ten times as long as an ordinary one of its size. One that needs the very last tile, beside a placed point that's off the steps, can take about 25 times.
+11. Time and memory follow the points returned, however tiny the spacing, or however far the count exceeds what fits. A large scatter takes at most about ten times as long as an ordinary one of its size. Some counts on tiles take about twelve times, and one that needs the very last tile, beside a placed point that's off the steps, can take about 25 times.
 
 These hold for both calls:
 
@@ -32,11 +32,8 @@ These hold for both calls:
 Rules 1 to 11 hold with steps too, of the rounded points.
 
 ## Other rules
-- If the spacing function leaves its stated limits, the call fails, and names the position. It's never clamped. That goes for a pre-placed point too, even outside the region or the box.
-- A plan needs at least one dimension, a finite width on each axis, finite limits with 0 < min <= max, and finite pre-placed points.
 - On an axis where the box is less than four spacings wide, growth leans toward the wider axes. In a long box, a move that's too large for such an axis wraps around on it. A placed point that's outside the box on such an axis, and less than two spacings from it, grows from the box's nearest point, and the way there counts as part of each move.
 - Of pre-placed points within a quarter of a spacing of each other, only one with the largest spacing is grown from. They all keep new points away.
-- A count of 0 still checks the plan and the placed points' spacings, but draws no random number.
+- A count of 0 still checks the placed points' spacings, but draws no random number.
 - One point with nothing placed sets no bound on the scale, and gets scale 1.
 - The scales that a call can return are about 3.5% apart. If a spacing is too small for any finite scale to stretch it far enough, the points still spread, and the scale is the largest finite one.
-- Growth goes from one multiple to the next however small the spacing is, so it can cross a gap in the region that lies between two multiples, and may move up to a step and a half sideways as it does.

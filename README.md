@@ -1,7 +1,8 @@
 # poisson
-Scatters points so that they look natural and never crowd, in any region and any number of dimensions, by Bridson's method. The spacing can vary from place to place, some points can be there already, new ones can be rounded to steps, and the random numbers are yours. `scatter` fills a region at your spacing, and `scatter_exactly` spreads a given number of points over it.
+This Stet package scatters points so that they look natural and never crowd. A game can plant a forest around its buildings with it, and an engineer can spread trial settings over a parameter space. It grows new points outward from existing ones by Bridson's method, in any region and any number of dimensions.
 
-Add it to a Stet program with `stet add PATH/TO/THIS/FOLDER me/poisson`.
+## A first scatter
+If you have no program yet, `stet new DIR tool empty` makes one. In its folder, run `stet add PATH/TO/THIS/FOLDER me/poisson`. Save this as src/main.stet, and run it with `stet run src/main.stet`.
 
 ```stet
 import me/poisson
@@ -29,29 +30,30 @@ fn main() {
 }
 ```
 
-demo/main.stet plants a forest around a village. `stet build demo/main.stet -o tmp/forest && tmp/forest > tmp/forest.svg` draws it.
+`scatter(plan, is_inside, spacing_at, random)` returns the placed points, in their order, and then the new ones. Each has a `position` and a `spacing`. Every new point is in the region, and is farther from every other point than the larger of their two spacings.
 
-## The call
-`scatter(plan, is_inside, spacing_at, random)` returns the placed points, in their order, and then the new ones. Each has a `position` and a `spacing`.
+You pass it three functions:
+- `is_inside` says whether a position in the box is in your region.
+- `spacing_at` gives the spacing at a position in the region, or at any placed point. It has to stay within the plan's limits, so clamp a computed spacing, which rounding can take just past one.
+- `random` gives numbers that are at least 0 and less than 1. The same inputs and numbers give the same scatter.
 
-| In the plan | What it is |
+The first two should give the same answer whenever they're asked about the same position. Distance is Euclidean, so scale a parameter space's axes to comparable units first.
+
+The plan needs its first four fields, and the rest are optional.
+
+| Field | What it is |
 |-|-|
-| `low`, `high` | Opposite corners of the bounding box, which includes its faces. They have a coordinate for each dimension, and may be equal on an axis that you want fixed. |
-| `min_spacing`, `max_spacing` | The limits of `spacing_at`. |
-| `placed` | Points that are already there. They may crowd each other, and lie outside the region or the box. |
-| `attempts` | Growth from a point stops after this many misses in a row: 30 by default. More leaves fewer gaps. |
-| `start_attempts` | How many random positions are tried as further starting points: 1,000 by default. With 0, the scatter only grows from `placed`. |
-| `steps` | A step for each axis, which new points are rounded to (see below). A step of 0 leaves its axis free. The default, an empty list, leaves them all free. |
+| `low`, `high` | These are opposite corners of the bounding box, which includes its faces. They may be equal on an axis that you want fixed. |
+| `min_spacing`, `max_spacing` | These are the limits of `spacing_at`. |
+| `placed` | These points are already there. They may crowd each other, and lie outside the region or the box. |
+| `attempts` | Growth from a point stops after this many misses in a row. The default is 30, and more leaves fewer gaps. |
+| `start_attempts` | This many random positions are tried as starting points, after the placed ones. The default is 1,000. With 0, either call only grows from `placed`. |
+| `steps` | New points are rounded to these, as [Steps](#steps) shows. By default they aren't rounded. |
 
-- `is_inside` is only asked about positions in the box. `spacing_at` is asked about positions in the region, and about every placed point. Each should give the same answer whenever it's asked about the same position.
-- `random` returns numbers that are at least 0 and less than 1.
-- The call fails with a `Problem` if the plan makes no sense, or a spacing or a random number is out of range. Clamp a computed spacing, since rounding can take it just past a limit.
-- Any of your three functions can fail, which stops the scatter with that failure. Use that to set a budget, since there's no limit on the number of points.
-- Gaps can remain, and growth can stop in a narrow passage (see below). If a part of the region is cut off and small beside the box, random starts may miss it, so put a point there in `placed`. If they miss the whole region, there are no new points, and the call doesn't fail. That's common in many dimensions: the settings that add up to at most 1 are a 5,000th of a 7-dimensional unit box, and the default starts miss them four times in five.
-- Distance is Euclidean, so scale a parameter space's axes to comparable units first.
+For a picture, run `stet build demo/main.stet -o tmp/forest && tmp/forest > tmp/forest.svg` in this folder. It plants a forest around a village.
 
 ## An exact number of points
-`scatter_exactly(plan, count, is_inside, spacing_at, random)` returns `points`, which are the placed ones and then exactly `count` new ones, and a `scale`. Here an engineer gets 50 trials, and then 20 more around those.
+`scatter_exactly(plan, count, is_inside, spacing_at, random)` spreads exactly `count` new points over the region. Here an engineer gets 50 trials, and then 20 more around those.
 
 ```stet
 import me/poisson
@@ -76,16 +78,10 @@ fn main() {
 }
 ```
 
-- The scale is at least 1, and stretches every spacing alike, a placed point's too. So `spacing_at` gives the least spacing that you accept, and the proportions between dense and sparse. The plan's limits apply to what it gives, and stretched spacings may pass them.
-- For 50 points or more, where an ordinary scatter would fill the region, the scale is very likely at least nine tenths of that at which ordinary scatters average the count, and 95% of the region is very likely within two stretched spacings of a point. Judge a passage's width (see below) by the stretched spacings. A dense patch that's smaller than the spacing around it can be missed, as an island can.
-- A dense patch that's found gets its points before the sparse land around it. So the scale can be well above that of ordinary scatters, whose sparse points shut out part of a small patch.
-- If a scatter at scale 1 comes up short, the call fails with `too_few_points(asked, found)`. That includes a region that's empty, or that every start misses. Starts that do land in it are kept for the whole call.
-- With `start_attempts: 0`, place a point inside the region. One that's outside only reaches it at some scales, and the call may miss those, and fail.
-- A count of 0 returns the placed points, with scale 1.
-- The call makes several scatters, so it may ask about a position more than once. The new points aren't shuffled, so ask for fewer in place of cutting the list.
+It returns the `points`, with the placed ones first, and a `scale` of at least 1. The scale stretches every spacing alike, nearly as far as the count allows. So `spacing_at` gives the least spacing that you accept, and the proportions between dense and sparse. The plan's limits apply to what it gives, and stretched spacings may pass them. A count of 0 returns the placed points, with scale 1.
 
 ## Steps
-An oven is set in steps of 5 degrees, though its timer takes any value. For trees on whole tiles, the steps would be `[1.0, 1.0]`. They work in both calls.
+Both calls can round new points to steps. An oven is set in steps of 5 degrees, though its timer takes any value, which a step of 0 allows. For trees on whole tiles, the steps would be `[1.0, 1.0]`.
 
 ```stet
 import me/poisson
@@ -108,19 +104,26 @@ fn main() {
 }
 ```
 
-- A new point's coordinate is rounded to the nearest whole multiple of its step that's in the box. Multiples are counted from zero, and zero is never -0. If an axis has no multiple in the box, there are no new points.
-- The multiple is exact for steps such as 1, 5 and 0.25. For one such as 0.1 it's right to within floating-point rounding, so a face at 0.3 counts. So far from zero that a float can't hold every multiple, such as 1e16 with a step of 5, a coordinate is only on one to within rounding. A step that's too fine to make a difference to a coordinate leaves it as it is.
-- A position is rounded before it's tested, so the box, the region and the spacings hold of the points that you get. Placed points are never rounded.
-- Points have to be *more* than a spacing apart, in any unit: with steps and a spacing of 0.1, neighbouring multiples are turned down. To allow neighbouring tiles, use a spacing below the step. Growth goes from tile to tile however small that is.
-- With `scatter_exactly`, the 95% that's covered is of the positions that are on the steps. If the stretched spacing is only a few steps, and the count is near or above what ordinary scatters hold there, the points are packed more tightly. They can then look regular, such as a checkerboard with holes.
-- A list that isn't empty needs one step for each axis, each finite and not negative. Otherwise the call fails with `bad_steps`, even with a count of 0.
+Each new coordinate goes to the nearest multiple of its step that's in the box. Multiples are counted from zero, and zero is never -0. A position is rounded before it's tested, so the box, the region and the spacings hold of the points that you get. Placed points are never rounded.
 
-## Narrow regions
-Growth follows a passage that's at least **three spacings wide**, counting the largest spacing nearby. In a narrower one most tries land outside, so growth can stop partway, although the region is connected. The same goes for growth from the tip of a sharp corner. The rest is then filled only if a random start lands in it. A thin *box* has no such limit, since tries are kept inside it.
+Points have to be *more* than a spacing apart, so with a step and a spacing of 5, or of 0.1, neighbouring multiples are turned down. To allow them, use a spacing below the step. Growth goes from one multiple to the next however small that is.
 
-Where a step is larger than the spacing, a passage should be **three steps wide**, since a narrower one may hold few multiples or none. One that's narrower and runs along an axis needs three spacings of width at its row of multiples. A row that's near the wall isn't enough.
+## When a call fails
+A call fails with a `Problem`, whose text says what's wrong, in these cases:
+- The plan makes no sense, even if the count is 0. It needs at least one dimension, a finite width on each axis, finite limits with 0 < min <= max, and placed points with a finite coordinate for each axis. Unless `steps` is empty, it needs one for each axis, finite and not negative, or the failure is `bad_steps`.
+- A spacing is outside the plan's limits, even at a placed point. The failure names the position.
+- A random number is out of range.
+- An exact count comes up short even at scale 1. The failure is `too_few_points(asked, found)`.
 
-This is how many spacings growth went for each time that it stopped, along a straight, round passage with the default 30 attempts. bench/narrow.stet measures it.
+Any of your three functions can fail too, which stops the call with that failure. Use that to set a budget, since there's no limit on the number of points.
+
+## Limits
+### Parts of the region can be missed
+- Gaps can remain. Random starts may also miss a part that's cut off and small beside the box, so put a placed point there.
+- If the starts miss the whole region, or it's empty, `scatter` succeeds with no new points, and an exact count fails. That's common in many dimensions. The settings that add up to at most 1 are a 5,000th of a 7-dimensional unit box, and the default starts miss them four times in five.
+- Growth follows a passage that's at least **three spacings wide**, counting the largest spacing nearby. In a narrower one, or from the tip of a sharp corner, it can stop partway, and the rest is filled only if a random start lands there. A thin *box* has no such limit.
+
+The table shows how many spacings growth went between stops, along a straight, round passage with the default 30 attempts. bench/narrow.stet measures it.
 
 | Width, in spacings | 2 dimensions | 3 | 4 | 6 |
 |-|-|-|-|-|
@@ -131,10 +134,27 @@ This is how many spacings growth went for each time that it stopped, along a str
 
 More dimensions may need more width. For a narrower region, raise `attempts`: with 150, a strip one spacing wide in a plane had no stop in 3,000,000. You can also raise `start_attempts`, or place points along it.
 
-## Speed
-Time is roughly linear in the points, and memory doesn't depend on the size of the box. On one core, bench/main.stet took about 6 µs a point in a plane (for 9,000 points or 900,000), 12 µs in 3 dimensions and 40 µs in 6. In many more, it's still linear in a box that's made longer on one axis: in 12 dimensions, with eleven of them one spacing wide, 15,000 points took 0.6 s and 30,000 took 1.4 s. But a cube there is only a spacing or two wide and most points are neighbours, so time is closer to quadratic: in 12 dimensions, 2,000 points took 0.2 s and 8,000 took 3 s.
+### An exact count can be uneven
+- An even spread is very likely, and never certain, for 50 points or more in a region that an ordinary scatter would fill. The scale is then at least nine tenths of that at which ordinary scatters average the count, and 95% of the region is within two stretched spacings of a point. With steps, that's 95% of the positions on them.
+- In a region that's under three *stretched* spacings wide, such as a thin ring, the call can succeed with long parts of it bare.
+- A placed point's spacing is stretched too, so a building's clearing grows with the scale. If the other spacings are tiny, that can push every new point into the corners.
+- A dense patch that's smaller than the spacing around it can be missed, as an island can. One that's found gets its points before the sparse land does. The scale can then be well above that of ordinary scatters, whose sparse points shut out part of a small patch.
+- If the stretched spacing is only a few steps, and the count is near or above what ordinary scatters hold, the points are packed more tightly. They can then look regular, such as a checkerboard with holes.
+- With `start_attempts: 0`, place a point inside the region. One that's outside only reaches it at some scales, and the call may miss those, and fail.
+- The call makes several scatters, so it may ask about a position more than once. Starts that land in the region are kept for all of them.
+- The new points aren't shuffled, so ask for fewer in place of cutting the list.
 
-An exact count's time and memory follow the points returned, however tiny the spacing or however large the count. A large one usually takes two to four times as long as an ordinary scatter of its size: 100,000 points in a square took about 2 s. It's nearer ten times if nearly all the points are placed ones, or the region is a speck in its box or a great many islands. With a step on every axis, the number of points that fit rises in jumps, and a count that's just past one also takes about ten times. One that needs the very last tile, beside a placed point that's off the steps, can take about 25 times.
+### Steps change where growth can go
+- If an axis has no multiple in the box, there are no new points.
+- Where a step is larger than the spacing, a passage should be **three steps wide**, since a narrower one may hold few multiples or none. One that's narrower and runs along an axis needs three spacings of width at its row of multiples. A row that's near the wall isn't enough.
+- Growth can cross a gap in the region that lies between two multiples, and may move up to a step and a half sideways as it does. So it can cross a wall on a free axis, when another axis has a large step. With steps of 5 and 0 and a spacing of 0.5, it crossed a wall 4 thick on 19 of 20 seeds.
+- A multiple is exact for steps such as 1, 5 and 0.25. For one such as 0.1 it's right to within rounding, so a face at 0.3 counts. So far from zero that a float can't hold every multiple, such as 1e16 with a step of 5, a coordinate is only on one to within rounding. A step that's too fine to make a difference to a coordinate leaves it as it is.
+
+### Time
+- Time is roughly linear in the points, and memory doesn't depend on the size of the box. On one core, bench/main.stet took about 6 µs a point in a plane (for 9,000 points or 900,000), 12 µs in 3 dimensions and 40 µs in 6.
+- In many more dimensions, it's still linear in a box that's made longer on one axis. In 12, with eleven of them one spacing wide, 15,000 points took 0.6 s and 30,000 took 1.4 s. But in a cube there most points are neighbours, so time is closer to quadratic: 2,000 points took 0.2 s and 8,000 took 3 s.
+- An exact count's time and memory follow the points returned, however tiny the spacing or large the count. A large one usually takes two to four times as long as an ordinary scatter of its size, and 100,000 points in a square took about 2 s. It's nearer ten times if nearly all the points are placed ones, or the region is a speck in its box or a great many islands.
+- With a step on every axis, the number of points that fit rises in jumps, and a count that's just past one also takes about ten times as long. A count of 100,000 on 1,001 by 1,001 tiles takes about twelve times. One that needs the very last tile, beside a placed point that's off the steps, can take about 25 times.
 
 ## What's proved
 These hold in any dimension, whatever the random numbers. Your three functions may fail, but must use no port, and `is_inside` and `spacing_at` must depend only on the position (proved.stet).
@@ -167,20 +187,20 @@ When a call fails with a `Problem`:
 In every call, `is_inside` is only asked about positions that are in the box and on the steps, and `spacing_at` only about the region and the placed points. The compiler also checks that the package reads no clock and no random numbers of its own.
 
 ## What's only tested
-- That points are far enough apart in exact arithmetic too. The distance test has a margin for rounding.
-- That the same inputs and random numbers give the same scatter. Another version of this package or of Stet may give a different one.
-- That it's Bridson's method: parents are taken in random order, tries fall one to two spacings away in every direction alike, and a parent stops at its first run of `attempts` misses. In a square with one spacing, whole scatters are compared with a plain version.
-- That growth fills wide regions, thin boxes, and passages three spacings wide. Straight passages are tested in 2 to 6 dimensions, bends and jumps of spacing in a plane, and slopes of spacing in 1 to 3. Of the table for narrower ones, the tests check only the widths of 1 and 1.5 in a plane.
-- That it ends without a panic, in roughly linear time. A point's work is counted, and large scatters are timed, in 2, 3 and 5 dimensions, in a long box of 12, and in a plane with spacings from 1 to 100. A forest around a clearing of 250 spacings is timed too.
-- That bad random numbers are refused, and that a bad spacing is refused even at a position that isn't kept. Each number and spacing is checked on every call.
-- That a failure names the right axis or placed point, and that a failure of one of your functions stops the scatter.
-- That rounding picks the nearest multiple, that every multiple in the box can turn up wherever the faces are, and that a step that's too fine changes nothing.
-- That on steps a position is turned down if it's just a spacing from a point, and not if it's farther. That's compared with whole-number arithmetic, in nine units and up to 90 billion steps from zero.
-- That steps of 0 give the same as no steps, and that an ordinary scatter without steps is as it was before there were steps. Four plans are compared with recorded answers.
-- That growth crosses steps of any size, climbs slopes of spacing on them and gets out of a huddle of placed points, and that an exact count spreads over tiles and rows, in good time.
+These hold in the tests, and aren't proved:
+- Points are far enough apart in exact arithmetic too, since the distance test has a margin for rounding.
+- The same inputs and random numbers give the same answer, and some answers are compared with recorded ones. Another version of this package or of Stet may give a different one.
+- The method is Bridson's. In a square with one spacing, whole scatters are compared with a plain version of it.
+- Growth fills wide regions, thin boxes, and passages three spacings wide. Straight passages are tested in 2 to 6 dimensions, bends and jumps of spacing in a plane, and slopes of spacing in 1 to 3. Of the table above, the tests check only the widths of 1 and 1.5 in a plane.
+- Both calls end without a panic, and time is roughly linear. Scatters are timed in 2, 3, 5 and 12 dimensions, and exact counts up to 100,000 points. Memory and the slower cases above were only measured by hand.
+- Every random number and spacing is checked, even at a position that isn't kept. A failure's text names the right axis, placed point or counts, and a failure of your own stops the call.
+- Rounding picks the nearest multiple, every multiple in the box can turn up, and steps that are 0 or too fine change nothing.
+- On steps, a position is turned down if it's just a spacing from a point, and not if it's farther. That's compared with whole-number arithmetic, up to 90 billion steps from zero.
+- Growth crosses steps of any size, climbs slopes of spacing on them, and gets out of a huddle of placed points.
+- An exact count succeeds when there's room, has nearly the largest scale, and covers the region in the right proportions. That's tested in 1 to 10 dimensions, in a ring and a corner, on jumps, slopes and groves, and on coarse steps.
+- An exact count doesn't lose a part of the region that a start has landed in. With random starts off, it only grows from placed points.
 
-Of `scatter_exactly`, these are only tested too:
-- That it succeeds when there's room, that the scale is nearly the largest, and that the points cover the region in the right proportions. That's tested in boxes of 1 to 10 dimensions, a ring, a corner of a box in 6 dimensions, across jumps and slopes of spacing, on land with dense groves, and on coarse steps in 1 to 3 dimensions.
-- That a part of the region isn't lost once a start has landed in it, and that with random starts off, growth is only from placed points.
-- That it ends without a panic, repeats, stops at a bad random number or a failure of yours, and gives both counts in its failure's text.
-- Its time, up to 100,000 points in a square, and in a flat and a long box of many dimensions. Its memory was only measured by hand.
+## Working on the package
+A change has to pass `stet prove --thorough`, and then `stet test --thorough --scripts`. NOTES.md has the rules that comments cite by number.
+
+In src/, growth.stet is Bridson's method, and search.stet finds the scale for an exact count. Each module's own tests are beside it. poisson.tests and **tests/** test the two calls, rule by rule. **test/** holds programs that time large scatters by the real clock, and only run with `--scripts`.
