@@ -121,3 +121,19 @@ test "a near miss on a plateau at scale 1 is run again tightly, before the searc
   expect search.rung == 0 and search.next_round().ring_width < 1.0
   expect search.record(points) == :too_few
 }
+
+test "a redo that reaches its limit goes back up from a rung once, and is then blended" {
+  plan = Plan { low: [0.0], high: [100.0], min_spacing: 0.01, max_spacing: 0.01 }
+  points = List.filled_by(20, i => Point { position: [5.0 * F64(i)], spacing: 1.0 })
+  var search = Search.new(plan, 10, Starts {})
+  for is_first in [true, false] {
+    search.rung = 100
+    search.purpose = :redo(points[..9])
+    expect search.next_round().limit == 20 and search.record(points) == :go_on
+    if is_first {
+      expect search.rung > 100 and search.purpose is :probe
+    } else {
+      expect search.rung == 100 and search.purpose is :finish(base) and base.size == 10
+    }
+  }
+}
