@@ -1,7 +1,7 @@
 // What the tests in this folder and poisson.tests share.
 //
-// These tests call the package as a user would, and are filed by the rules in
-// NOTES.md. A module's own tests are beside it in src/, and test/ has the programs that time it.
+// These tests call the package as a user would, and are filed by the rules in NOTES.md. A module's
+// own tests are beside it in src/, and test/ has the programs that time the package.
 
 import math
 import random
